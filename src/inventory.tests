@@ -1,0 +1,24 @@
+fn paths(entries: [Entry]) -> List<Text> { entries.map(entry => entry.path) }
+
+test "folders are inferred, and repeats and blank lines are dropped" {
+  inventory = Inventory.parse(".\n./z\n./a\n./a/b/c\n\nz\r\nempty/")
+  expect paths(inventory.entries) == ["a/", "a/b/", "a/b/c", "empty/", "z"]
+  expect Inventory.parse("").entries.is_empty()
+  expect paths(Inventory.parse("\u{FEFF}a\n").entries) == ["a"]
+}
+
+test "names that end in NUL bytes may have line breaks" {
+  expect paths(Inventory.parse("a\nb\0Icon\r\0").entries) == ["Icon\r", "a\nb"]
+}
+
+test "a bad path is reported with its line" {
+  expect Inventory.parse("a\n\n/b\n") fails BadLine { number: 3, problem: :absolute }
+}
+
+test "a folder's contents are found among names that sort close to it" {
+  inventory = Inventory.parse("a.txt\na/x\na-b/y\na/d/e\na0\n")
+  folder = Entry.parse("a/")
+  expect paths(inventory.covered_by(folder)) == ["a/", "a/d/", "a/d/e", "a/x"]
+  expect paths(inventory.children(folder)) == ["a/d/", "a/x"]
+  expect inventory.has(folder) and not inventory.has(Entry.parse(each("a", "a0/", "b")))
+}
