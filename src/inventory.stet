@@ -47,6 +47,11 @@ pub fn Inventory.covered_by(self, top: Entry) -> [Entry] {
 
 pub fn Inventory.has(self, entry: Entry) -> Bool { not @covered_by(entry).is_empty() }
 
+// People leave the slash off a folder's name. This puts it back.
+pub fn Inventory.resolve(self, entry: Entry) -> Entry {
+  if @has(entry.as_folder()) { entry.as_folder() } else { entry }
+}
+
 pub fn Inventory.children(self, folder: Entry) -> List<Entry> {
   @covered_by(folder).filter(entry => entry.parent() == folder)
 }

@@ -1,0 +1,89 @@
+// What the user asks for, checked against the inventory.
+import ./entry { Entry, PathProblem }
+import ./inventory { Inventory }
+import ./rule { State }
+
+// A request for a folder covers all that's inside it.
+pub data Request { entry: Entry, state: State }
+
+// Every requested entry is in the inventory, and nothing to sync is covered by something to
+// exclude.
+pub type Goal { pub readonly inventory: Inventory, pub readonly requests: List<Request> }
+
+pub type Refusal =
+  | bad_path(Text, PathProblem)
+  | has_line_break(Text)
+  | not_in_inventory(Entry)
+  | not_a_folder(Entry)
+  | conflict(synced: Entry, excluded: Entry)
+
+pub fn Refusal.message(self) -> Text {
+  match self {
+    :bad_path(path, problem) => "{path}: {problem.message}"
+    :has_line_break(path) => "{path}: a rule can't name a path that has a line break"
+    :not_in_inventory(entry) =>
+      "{entry.path} isn't in the inventory (if it doesn't exist yet, pass --allow-missing)"
+    :not_a_folder(file) => "{file.path} is a file in the inventory, and not a folder"
+    :conflict(synced, excluded) if synced == excluded =>
+      "{synced.path} can't both sync and be excluded"
+    :conflict(synced, excluded) =>
+      "{synced.path} can't sync while {excluded.path} is excluded (to keep only that, exclude the "
+        + "folder first, and sync it in a second run)"
+  }
+}
+
+// With `allow_missing`, a path that isn't in the inventory is treated as if it were.
+pub fn Goal.new(
+  take known: Inventory,
+  wishes: [(Text, State)],
+  allow_missing: Bool = false,
+) -> Goal {
+  named = wishes.map(((path, state)) => Request { entry: requested_entry(known, path), state })
+  missing = named.map(request => request.entry).filter(entry => not known.has(entry))
+  if missing.first() is some(entry) and not allow_missing { fail Refusal.not_in_inventory(entry) }
+  inventory = if missing.is_empty() { known } else { Inventory.of(known.entries + missing) }
+
+  // A missing path has become a folder if another one is inside it.
+  resolved = named.map(request => Request { ..request, entry: inventory.resolve(request.entry) })
+  requests = Set.of(resolved).into_list()
+  refuse_conflicts(requests)
+  Goal { inventory, requests }
+}
+
+fn requested_entry(inventory: Inventory, path: Str) -> Entry {
+  if path.has('\n') { fail Refusal.has_line_break(path) }
+  entry = Entry.parse(path) catch problem { fail Refusal.bad_path(path, problem) }
+  for step in entry.parents() + [entry] {
+    if step.is_folder() and inventory.has(step.as_file()) {
+      fail Refusal.not_a_folder(step.as_file())
+    }
+  }
+
+  inventory.resolve(entry)
+}
+
+fn refuse_conflicts(requests: [Request]) {
+  for outer in requests {
+    for inner in requests {
+      if outer.state is :excluded and inner.state is :synced and outer.entry.covers(inner.entry) {
+        fail Refusal.conflict(inner.entry, outer.entry)
+      }
+    }
+  }
+}
+
+// Whether the entry, or a folder above it, was requested to have this state.
+pub fn Goal.asks(self, state: State, entry: Entry) -> Bool {
+  @requests.any(request => request.state == state and request.entry.covers(entry))
+}
+
+// None if no request covers the entry. An exclusion inside a folder to sync wins.
+pub fn Goal.requested_state(self, entry: Entry) -> State? {
+  if @asks(:excluded, entry) { :excluded } else if @asks(:synced, entry) { :synced } else { none }
+}
+
+// Whether something that was requested to sync is inside the folder.
+pub fn Goal.needs_open(self, folder: Entry) -> Bool {
+  folder.is_folder()
+    and @requests.any(request => request.state is :synced and folder.covers(request.entry))
+}
