@@ -36,3 +36,59 @@ fn without_trailing_spaces(line: Str) -> Str {
 pub fn Rule.matches(self, entry: Entry) -> Bool {
   @matcher.matches(entry.bare_path(), entry.is_folder())
 }
+
+// The text without an exception's `!`, or the last slash of a rule that's only for folders.
+fn Rule.pattern(self) -> Str { @text.trim_prefix("!").trim_suffix("/") }
+
+// An anchored rule starts at the top of the synced folder. Any other matches a name at any depth.
+fn Rule.is_anchored(self) -> Bool { @pattern().has('/') }
+
+// The text that every path the rule matches must start with. It's `is_whole` if no wildcard
+// follows.
+data FixedStart { text: Text, is_whole: Bool }
+
+fn Rule.fixed_start(self) -> FixedStart {
+  if not @is_anchored() { return FixedStart { text: "", is_whole: false } }
+
+  var text = "", is_escaped = false
+  for char in @pattern().trim_prefix("/").chars {
+    if is_wildcard(char) and not is_escaped { return FixedStart { text, is_whole: false } }
+    is_escaped = char == '\\' and not is_escaped
+    if not is_escaped { text.push_char(char) }
+  }
+
+  FixedStart { text, is_whole: true }
+}
+
+fn is_wildcard(char: Char) -> Bool { char is '*' | '?' | '[' }
+
+// Whether the rule could never match anything but this path and what's inside it.
+pub fn Rule.is_confined_to(self, entry: Entry) -> Bool {
+  start = @fixed_start()
+  (start.is_whole and start.text == entry.bare_path())
+    or (entry.is_folder() and start.text.starts_with(entry.path))
+}
+
+// How many of the folders in the entry's path the rule spells out.
+pub fn Rule.shared_folders(self, entry: Entry) -> Int {
+  start = @fixed_start()
+  spelled = if start.is_whole { "{start.text}/" } else { start.text }
+  (entry.parents() + [entry]).count(step => step.is_folder() and spelled.starts_with(step.path))
+}
+
+// The rule that gives this one path the state.
+pub fn Rule.exactly(effect: State, entry: Entry) -> Rule {
+  Rule.starting_at(effect, entry, "") else panic("an escaped path is always a valid pattern")
+}
+
+fn Rule.starting_at(effect: State, entry: Entry, rest: Str) -> Rule? {
+  var text: Text = if effect is :synced { "!/" } else { "/" }
+  chars = entry.path.char_list()
+  for index, char in chars {
+    is_last_space = char == ' ' and index == chars.size - 1
+    if is_wildcard(char) or char == '\\' or is_last_space { text.push('\\') }
+    text.push_char(char)
+  }
+
+  Rule.parse(text + rest)
+}

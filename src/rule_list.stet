@@ -4,16 +4,17 @@ import ./rule { Rule, State }
 
 const byte_order_mark = "\u{FEFF}"
 
-// `raw` includes the line's ending.
-pub data Line { raw: Text, rule: Rule? }
+// `raw` includes the line's ending. `origin` is its index in the list as that was read, and is none
+// for a line that has been added since.
+pub data Line { raw: Text, rule: Rule?, origin: Size? }
 
-pub type RuleList { pub readonly lines: List<Line>, has_byte_order_mark: Bool }
+pub type RuleList { pub readonly lines: List<Line>, has_byte_order_mark: Bool, line_ending: Text }
 
 // The last rule that matches `entry`, and the index of its line.
 pub data Match { index: Size, rule: Rule, entry: Entry }
 
-fn Line.parse(raw: Str) -> Line {
-  Line { raw, rule: Rule.parse(raw.trim_suffix("\n").trim_suffix("\r")) }
+fn Line.parse(raw: Str, origin: Size) -> Line {
+  Line { raw, rule: Rule.parse(raw.trim_suffix("\n").trim_suffix("\r")), origin }
 }
 
 pub fn Line.matches(self, entry: Entry) -> Bool { @rule is some(rule) and rule.matches(entry) }
@@ -22,18 +23,35 @@ pub fn RuleList.parse(text: Str) -> RuleList {
   var lines = List<Line>(), rest = text.trim_prefix(byte_order_mark)
   while not rest.is_empty() {
     end = if rest.find('\n') is some(at) { at + 1 } else { rest.size }
-    lines.push(Line.parse(rest[..end]))
+    lines.push(Line.parse(rest[..end], lines.size))
     rest = rest[end..]
   }
 
-  RuleList { lines, has_byte_order_mark: text.starts_with(byte_order_mark) }
+  uses_crlf = lines.first() is some(first) and first.raw.ends_with("\r\n")
+  RuleList {
+    lines,
+    has_byte_order_mark: text.starts_with(byte_order_mark),
+    line_ending: if uses_crlf { "\r\n" } else { "\n" },
+  }
 }
 
 pub fn RuleList.text(self) -> Text {
   var text = ""
-  if @has_byte_order_mark { text.add(byte_order_mark) }
-  for line in @lines { text.add(line.raw) }
-  text
+  for index, line in @lines {
+    text.add(line.raw)
+
+    // The line that used to be last may have no ending, or half of one.
+    if index < @lines.size - 1 and not line.raw.ends_with("\n") {
+      if line.raw.ends_with("\r") { text.push('\n') } else { text.add(@line_ending) }
+    }
+  }
+
+  // A mark that's part of a pattern has to stay so, even if its line has become the first.
+  if @has_byte_order_mark or text.starts_with(byte_order_mark) {
+    byte_order_mark + text
+  } else {
+    text
+  }
 }
 
 // Doesn't look at the folders above the entry.
@@ -57,3 +75,16 @@ pub fn RuleList.decider(self, entry: Entry) -> Match? {
 
 // What no rule decides is synced.
 pub fn RuleList.state(self, entry: Entry) -> State { @decider(entry)?.rule.effect else :synced }
+
+pub fn RuleList.insert(edit self, index: Size, take rule: Rule) {
+  @lines.insert(index, @line_for(rule, none))
+}
+
+pub fn RuleList.remove(edit self, index: Size) { _ = @lines.remove(index) }
+
+fn RuleList.line_for(self, take rule: Rule, origin: Size?) -> Line {
+  // A reader drops one carriage return, so a name that ends in one, as a Mac's Icon does, needs
+  // two.
+  raw = if rule.text.ends_with("\r") { rule.text + "\r\n" } else { rule.text + @line_ending }
+  Line { raw, rule, origin }
+}

@@ -1,0 +1,21 @@
+fn rule(text: Str) -> Rule { Rule.parse(text) else panic("not a rule") }
+
+test "a rule is confined to a path only if it can match nothing else" {
+  folder = Entry.parse("a/b/")
+  expect rule(each("a/b", "/a/b/", "!/a/b/*.o", "a/b/**/c", `/a/\b`)).is_confined_to(folder)
+  expect not rule(each("b", "b/", "/a/b*", "/a/bc", "/a/", "*/b/c", "**/a/b"))
+    .is_confined_to(folder)
+  expect not rule("a").is_confined_to(Entry.parse("a"))
+}
+
+test "an exact rule matches its own path, and no other" {
+  paths = ["a", "b/a", "*", "?", "[a]", `\a`, `a\`, "a ", "a  ", "a /", "!a", "#a", "**/a", "é"]
+  for own in paths {
+    exact = Rule.exactly(:excluded, Entry.parse(own))
+    expect exact.is_confined_to(Entry.parse(own))
+    expect exact.matches(Entry.parse(own))
+    for other in paths.map(path => Entry.parse(path)) {
+      if exact.matches(other) { expect other.bare_path() == Entry.parse(own).bare_path() }
+    }
+  }
+}
