@@ -5,13 +5,25 @@
 import ./entry { Entry }
 import ./goal { Goal }
 import ./rule { Rule, State }
-import ./rule_list { Match, RuleList }
+import ./rule_list { Line, Match, RuleList }
 
 pub fn plan(original: RuleList, goal: Goal) -> RuleList {
   var list = copy original
 
   // Outer paths come first, since they often settle the ones inside them.
-  for request in goal.requests.sorted_by(request => request.entry.path[..]) {
+  requests = goal.requests.sorted_by(request => request.entry.path[..])
+  var reopened = Set<Entry>()
+  for request in requests {
+    if request.state is :excluded { continue }
+    for folder in folders_to_reopen(original, goal, request.entry) {
+      if reopened.add(folder) { reopen(edit list, goal, folder) }
+    }
+
+    set_state(edit list, request.entry, :synced)
+  }
+
+  // Exclusions come last, since they win inside a folder to sync.
+  for request in requests {
     if request.state is :excluded and list.state(request.entry) is :synced {
       set_state(edit list, request.entry, :excluded)
     }
@@ -20,11 +32,44 @@ pub fn plan(original: RuleList, goal: Goal) -> RuleList {
   list
 }
 
+// The excluded folders on the way to an entry that nobody asked to sync whole, outermost first.
+pub fn folders_to_reopen(original: RuleList, goal: Goal, entry: Entry) -> List<Entry> {
+  entry.parents()
+    .filter(folder => original.state(folder) is :excluded and not goal.asks(:synced, folder))
+}
+
+// Opens a folder, and keeps what wasn't asked for in it excluded.
+fn reopen(edit list: RuleList, goal: Goal, folder: Entry) {
+  others = goal.inventory.children(folder)
+    .filter(child => not goal.asks(:synced, child) and not goal.needs_open(child))
+
+  // An exception may have had no effect so far only because the folder hid it. So the rule that
+  // excludes the folder's contents can't come before this line.
+  earliest = last_exception(list, others) else 0
+  if list.lines[earliest..].any(line => excludes_contents(line, folder)) {
+    set_state(edit list, folder, :synced)
+  } else if confined_obstacle(list, folder, :synced) is some(found) and found.index >= earliest {
+    list.rewrite(found.index, Rule.excluding_contents(folder))
+    set_state(edit list, folder, :synced)
+  } else {
+    set_state(edit list, folder, :synced)  // This moves lines, so `earliest` is out of date.
+    above = [last_exception(list, others), related_line(list, folder)].filter_map(index => index)
+    insert_below(edit list, above.max(), Rule.excluding_contents(folder))
+  }
+}
+
+// The last line that would sync one of the entries if its folder were open.
+fn last_exception(list: RuleList, entries: [Entry]) -> Size? {
+  entries.filter_map(entry => obstacle(list, entry, :excluded)?.index).max()
+}
+
+fn excludes_contents(line: Line, folder: Entry) -> Bool {
+  line.rule is some(rule) and rule.effect is :excluded and rule.matches_all_in(folder)
+}
+
 // Gives the entry itself the state. The folders above it have to be open.
 fn set_state(edit list: RuleList, entry: Entry, state: State) {
-  while obstacle(list, entry, state) is some(found) and found.rule.is_confined_to(entry) {
-    list.remove(found.index)
-  }
+  while confined_obstacle(list, entry, state) is some(found) { list.remove(found.index) }
 
   if list.state(entry) != state {
     insert_below(edit list, related_line(list, entry), Rule.exactly(state, entry))
@@ -35,6 +80,12 @@ fn set_state(edit list: RuleList, entry: Entry, state: State) {
 fn obstacle(list: RuleList, entry: Entry, state: State) -> Match? {
   found = try list.last_match(entry)
   if found.rule.effect == state { none } else { found }
+}
+
+// The same, if no other path could depend on that rule.
+fn confined_obstacle(list: RuleList, entry: Entry, state: State) -> Match? {
+  found = try obstacle(list, entry, state)
+  if found.rule.is_confined_to(entry) { found } else { none }
 }
 
 // The line that a new rule for the entry belongs below: its last match, which the rule has to

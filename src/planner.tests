@@ -38,3 +38,34 @@ test "a name that ends in a carriage return keeps it" {
   goal = Goal(Inventory.parse("Icon\r\0"), [("Icon\r", :excluded)])
   expect plan(RuleList.parse(""), goal).text() == "/Icon\r\r\n"
 }
+
+test "an exclusion of just that file is removed, and a wider one is overridden" {
+  expect planned("#why /a.log z", "a.log", "+a.log") == "#why z"
+  expect planned("*.log z", "a.log", "+a.log") == "*.log !/a.log z"
+  expect planned("*.log /a.log z", "a.log b.log", "+b.log +a.log") == "*.log !/a.log !/b.log z"
+}
+
+test "a parent's own rule is narrowed to its contents" {
+  expect planned("/a/ z", "a/b/c a/b/d a/e", "+a/b/c") == "/a/* !/a/b/ /a/b/* !/a/b/c z"
+  expect planned("/a/ !/a/keep", "a/keep a/other", "+a/keep") == "/a/* !/a/keep"
+  expect planned("/a /a/", "a/x a/y a/z", "+a/y +a/x") == "/a/* !/a/x !/a/y"
+}
+
+test "a parent under a wider rule is reopened beside it" {
+  expect planned("out/ z", "a/out/x b/out/x", "+a/out/x") == "out/ !/a/out/ /a/out/* !/a/out/x z"
+}
+
+test "reopening a folder doesn't let a hidden exception take effect" {
+  expect planned("/a/ !*.md z", "a/x a/private.md", "+a/x") == "!*.md /a/* !/a/x z"
+  expect planned("/a/ !/a/b/", "a/x a/b/private", "+a/x") == "!/a/b/ /a/* !/a/x"
+  expect planned("/a/ !/a/b/", "a/b/x a/b/private", "+a/b/x") == "/a/* !/a/b/ /a/b/* !/a/b/x"
+}
+
+test "contents that a rule already excludes don't get another" {
+  expect planned("*", "a/b/c a/d", "+a/b/c") == "* !/a/ !/a/b/ !/a/b/c"
+  expect planned("/a/* !/a/x /a/", "a/x a/y", "+a/x") == "/a/* !/a/x"
+}
+
+test "a rule that matches nothing today stays" {
+  expect planned("/gone /a/ /a/gone *.none", "a/x", "+a/x") == "/gone /a/* !/a/x /a/gone *.none"
+}

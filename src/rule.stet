@@ -69,6 +69,20 @@ pub fn Rule.is_confined_to(self, entry: Entry) -> Bool {
     or (entry.is_folder() and start.text.starts_with(entry.path))
 }
 
+// The pattern for each name in a path, from the top of the synced folder down.
+fn Rule.segments(self) -> List<Str> {
+  if @is_anchored() { @pattern().trim_prefix("/").split('/').list() } else { ["**", @pattern()] }
+}
+
+// Whether the rule plainly matches everything directly in the folder, whatever its name, as /a/*,
+// /a/** and * do for a.
+pub fn Rule.matches_all_in(self, folder: Entry) -> Bool {
+  segments = @segments()
+  last = segments[segments.size - 1]
+  is_only_stars = not last.is_empty() and last.bytes.all(byte => byte == '*')
+  is_only_stars and @matches(Entry { path: folder.path + "any" })
+}
+
 // How many of the folders in the entry's path the rule spells out.
 pub fn Rule.shared_folders(self, entry: Entry) -> Int {
   start = @fixed_start()
@@ -79,6 +93,12 @@ pub fn Rule.shared_folders(self, entry: Entry) -> Int {
 // The rule that gives this one path the state.
 pub fn Rule.exactly(effect: State, entry: Entry) -> Rule {
   Rule.starting_at(effect, entry, "") else panic("an escaped path is always a valid pattern")
+}
+
+// The rule that excludes what's in a folder but not the folder, so that exceptions can reach
+// inside.
+pub fn Rule.excluding_contents(folder: Entry) -> Rule {
+  Rule.starting_at(:excluded, folder, "*") else panic("an escaped path is always a valid pattern")
 }
 
 fn Rule.starting_at(effect: State, entry: Entry, rest: Str) -> Rule? {

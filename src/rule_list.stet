@@ -82,6 +82,10 @@ pub fn RuleList.insert(edit self, index: Size, take rule: Rule) {
 
 pub fn RuleList.remove(edit self, index: Size) { _ = @lines.remove(index) }
 
+pub fn RuleList.rewrite(edit self, index: Size, take rule: Rule) {
+  @lines[index] = @line_for(rule, @lines[index].origin)
+}
+
 fn RuleList.line_for(self, take rule: Rule, origin: Size?) -> Line {
   // A reader drops one carriage return, so a name that ends in one, as a Mac's Icon does, needs
   // two.
