@@ -19,7 +19,7 @@ pub fn plan(original: RuleList, goal: Goal) -> RuleList {
       if reopened.add(folder) { reopen(edit list, goal, folder) }
     }
 
-    set_state(edit list, request.entry, :synced)
+    sync(edit list, goal, request.entry)
   }
 
   // Exclusions come last, since they win inside a folder to sync.
@@ -65,6 +65,23 @@ fn last_exception(list: RuleList, entries: [Entry]) -> Size? {
 
 fn excludes_contents(line: Line, folder: Entry) -> Bool {
   line.rule is some(rule) and rule.effect is :excluded and rule.matches_all_in(folder)
+}
+
+// Syncs a requested path and what's inside it. The folders above it have to be open.
+fn sync(edit list: RuleList, goal: Goal, top: Entry) {
+  set_state(edit list, top, :synced)
+
+  // No edit here excludes anything, so an entry that has been dealt with stays synced.
+  for entry in goal.inventory.covered_by(top) {
+    if goal.asks(:excluded, entry) { continue }
+    while obstacle(list, entry, :synced) is some(found) {
+      if found.rule.is_confined_to(top) {
+        list.remove(found.index)
+      } else {
+        insert_below(edit list, found.index, found.rule.exception_within(top, entry))
+      }
+    }
+  }
 }
 
 // Gives the entry itself the state. The folders above it have to be open.

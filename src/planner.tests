@@ -69,3 +69,25 @@ test "contents that a rule already excludes don't get another" {
 test "a rule that matches nothing today stays" {
   expect planned("/gone /a/ /a/gone *.none", "a/x", "+a/x") == "/gone /a/* !/a/x /a/gone *.none"
 }
+
+test "a wider rule is canceled inside a folder to sync, with one exception for all its files" {
+  expect planned("*.tmp *.key", "a/x.tmp a/b/y.tmp z.tmp", "+a") == "*.tmp !/a/**/*.tmp *.key"
+  expect planned("out/", "a/out/x", "+a") == "out/ !/a/**/out/"
+  expect planned("/*/*/*.o", "a/b/x.o", "+a") == "/*/*/*.o !/a/*/*.o"
+  expect planned("/a/**", "a/b/c/x a/y", "+a/b") == "/a/** !/a/b/ !/a/b/**"
+  expect planned("*/[x/]b", "a/xb", "+a") == "*/[x/]b !/a/[x/]b"
+}
+
+test "a rule that's only about a folder to sync is removed if it's in the way" {
+  expect planned("/a/ /a/*.tmp /a/*.key /a/b", "a/x.tmp a/b/c", "+a") == "/a/*.key"
+}
+
+test "something can stay out of a folder to sync" {
+  expect planned("/a/", "a/x a/y", "+a -a/y") == "/a/y"
+  expect planned("/a/ *.tmp", "a/x a/y.tmp", "+a -a/y.tmp") == "*.tmp"
+  expect planned("*.tmp z", "a/x.tmp a/y.tmp", "+a -a/y.tmp") == "*.tmp !/a/**/*.tmp /a/y.tmp z"
+}
+
+test "a request inside a folder to sync adds nothing" {
+  expect planned("/a/", "a/x a/y", "+a/x +a") == ""
+}

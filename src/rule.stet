@@ -101,6 +101,27 @@ pub fn Rule.excluding_contents(folder: Entry) -> Rule {
   Rule.starting_at(:excluded, folder, "*") else panic("an escaped path is always a valid pattern")
 }
 
+// An exception that cancels this rule inside one folder, as !/docs/**/*.tmp does for *.tmp. It
+// keeps as much of the end of the pattern as still matches `example`, which has to be in the
+// folder.
+pub fn Rule.exception_within(self, folder: Entry, example: Entry) -> Rule {
+  segments = @segments()
+  suffix = if @text.ends_with("/") { "/" } else { "" }
+  for start in 0..segments.size {
+    tail = segments[start..].join("/") + suffix
+    if Rule.starting_at(:synced, folder, tail) is some(rule) and rule.matches(example) {
+      return rule
+    }
+  }
+
+  // A slash that's escaped or in brackets can leave no usable end.
+  Rule.including_everything_in(folder)
+}
+
+fn Rule.including_everything_in(folder: Entry) -> Rule {
+  Rule.starting_at(:synced, folder, "**") else panic("an escaped path is always a valid pattern")
+}
+
 fn Rule.starting_at(effect: State, entry: Entry, rest: Str) -> Rule? {
   var text: Text = if effect is :synced { "!/" } else { "/" }
   chars = entry.path.char_list()
