@@ -1,0 +1,49 @@
+// Lets the planner propose an edit, and accepts it only if it does just what was asked.
+//
+// The checks read the list's text with the library's gitignore reader, and not with RuleList, so
+// they also catch a mistake in how a list is read or written.
+import glob
+import ./entry { Entry }
+import ./goal { Goal }
+import ./planner
+import ./rule { State }
+import ./rule_list { RuleList }
+
+// `text` is what to save. `before` and `after` are for explaining it.
+pub data Edit { text: Text, before: RuleList, after: RuleList }
+
+// The planner's edit was wrong, which is a bug.
+pub data FailedCheck {}
+
+pub fn edit_list(text: Str, goal: Goal) -> Edit {
+  before = RuleList.parse(text)
+  if is_satisfied(text, goal) { return Edit { text, before, after: before } }
+
+  after = planner.plan(before, goal)
+  edited = after.text()
+  if not is_satisfied(edited, goal) or not keeps_others(text, edited, goal) { fail FailedCheck {} }
+  Edit { text: edited, before, after }
+}
+
+fn state(rules: glob.Gitignore, entry: Entry) -> State {
+  if rules.ignores(entry.path, entry.is_folder()) { :excluded } else { :synced }
+}
+
+fn is_satisfied(text: Str, goal: Goal) -> Bool {
+  rules = glob.parse_gitignore(text)
+  goal.inventory.entries.all(entry => {
+    wanted = goal.requested_state(entry) else return true
+    state(rules, entry) == wanted
+  })
+}
+
+// Outside the requests, only a folder on the way to something that syncs may change.
+fn keeps_others(before: Str, after: Str, goal: Goal) -> Bool {
+  old_rules = glob.parse_gitignore(before)
+  new_rules = glob.parse_gitignore(after)
+  goal.inventory.entries.all(
+    entry => state(new_rules, entry) == state(old_rules, entry)
+      or goal.requested_state(entry) is not none
+      or goal.needs_open(entry)
+  )
+}
