@@ -47,6 +47,10 @@ pub fn Inventory.covered_by(self, top: Entry) -> [Entry] {
 
 pub fn Inventory.has(self, entry: Entry) -> Bool { not @covered_by(entry).is_empty() }
 
+pub fn Inventory.is_empty_folder(self, entry: Entry) -> Bool {
+  entry.is_folder() and @covered_by(entry).size == 1
+}
+
 // People leave the slash off a folder's name. This puts it back.
 pub fn Inventory.resolve(self, entry: Entry) -> Entry {
   if @has(entry.as_folder()) { entry.as_folder() } else { entry }

@@ -20,6 +20,10 @@ pub fn plan(original: RuleList, goal: Goal) -> RuleList {
     }
 
     sync(edit list, goal, request.entry)
+    if goal.inventory.is_empty_folder(request.entry)
+        and original.state(request.entry) is :excluded {
+      admit_future_files(edit list, request.entry)
+    }
   }
 
   // Exclusions come last, since they win inside a folder to sync.
@@ -81,6 +85,13 @@ fn sync(edit list: RuleList, goal: Goal, top: Entry) {
         insert_below(edit list, found.index, found.rule.exception_within(top, entry))
       }
     }
+  }
+}
+
+// An empty folder has no file to show that a rule such as * would keep everything out of it.
+fn admit_future_files(edit list: RuleList, folder: Entry) {
+  if list.lines.find_last_where(line => excludes_contents(line, folder)) is some(index) {
+    insert_below(edit list, index, Rule.including_everything_in(folder))
   }
 }
 

@@ -91,3 +91,8 @@ test "something can stay out of a folder to sync" {
 test "a request inside a folder to sync adds nothing" {
   expect planned("/a/", "a/x a/y", "+a/x +a") == ""
 }
+
+test "an empty folder that starts to sync can take files" {
+  expect planned("* *.key", "a/", "+a") == "* !/a/ !/a/** *.key"
+  expect planned("a/ *.key", "a/", "+a") == "a/ !/a/ *.key"
+}

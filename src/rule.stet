@@ -118,7 +118,7 @@ pub fn Rule.exception_within(self, folder: Entry, example: Entry) -> Rule {
   Rule.including_everything_in(folder)
 }
 
-fn Rule.including_everything_in(folder: Entry) -> Rule {
+pub fn Rule.including_everything_in(folder: Entry) -> Rule {
   Rule.starting_at(:synced, folder, "**") else panic("an escaped path is always a valid pattern")
 }
 
