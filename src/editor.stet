@@ -9,20 +9,21 @@ import ./planner
 import ./rule { State }
 import ./rule_list { RuleList }
 
-// `text` is what to save. `before` and `after` are for explaining it.
-pub data Edit { text: Text, before: RuleList, after: RuleList }
+// `text` is what to save. The rest is for explaining it: `changed` has the entries whose state
+// changes.
+pub data Edit { text: Text, before: RuleList, after: RuleList, changed: List<Entry> }
 
 // The planner's edit was wrong, which is a bug.
 pub data FailedCheck {}
 
 pub fn edit_list(text: Str, goal: Goal) -> Edit {
   before = RuleList.parse(text)
-  if is_satisfied(text, goal) { return Edit { text, before, after: before } }
+  if is_satisfied(text, goal) { return Edit { text, before, after: before, changed: [] } }
 
   after = planner.plan(before, goal)
   edited = after.text()
   if not is_satisfied(edited, goal) or not keeps_others(text, edited, goal) { fail FailedCheck {} }
-  Edit { text: edited, before, after }
+  Edit { text: edited, before, after, changed: changed_entries(text, edited, goal) }
 }
 
 fn state(rules: glob.Gitignore, entry: Entry) -> State {
@@ -39,11 +40,12 @@ fn is_satisfied(text: Str, goal: Goal) -> Bool {
 
 // Outside the requests, only a folder on the way to something that syncs may change.
 fn keeps_others(before: Str, after: Str, goal: Goal) -> Bool {
+  changed_entries(before, after, goal)
+    .all(entry => goal.requested_state(entry) is not none or goal.needs_open(entry))
+}
+
+fn changed_entries(before: Str, after: Str, goal: Goal) -> List<Entry> {
   old_rules = glob.parse_gitignore(before)
   new_rules = glob.parse_gitignore(after)
-  goal.inventory.entries.all(
-    entry => state(new_rules, entry) == state(old_rules, entry)
-      or goal.requested_state(entry) is not none
-      or goal.needs_open(entry)
-  )
+  goal.inventory.entries.filter(entry => state(new_rules, entry) != state(old_rules, entry))
 }

@@ -1,0 +1,92 @@
+// Tells the user what changed in the list, and which rule now decides each requested path.
+import printf
+import ./editor { Edit }
+import ./entry { Entry }
+import ./goal { Goal, Request }
+import ./planner
+import ./rule { State }
+import ./rule_list { Line, RuleList }
+
+pub fn describe(change: Edit, goal: Goal, is_dry_run: Bool) -> Text {
+  edits = line_edits(change.before, change.after)
+  var lines: List<Text> = [heading(not edits.is_empty(), is_dry_run)]
+  lines.append(edits)
+  for request in goal.requests {
+    lines.push("")
+    lines.append(explain(change, goal, request))
+  }
+
+  // File names can be anyone's, and mustn't control the terminal.
+  lines.map(line => printf.replace_control_chars(line) + "\n").join("")
+}
+
+table heading(has_edits: Bool, is_dry_run: Bool) -> Str {
+  false | _     => "The list needs no change."
+  true  | false => "Changed the list:"
+  true  | true  => "Would change the list (dry run, nothing is saved):"
+}
+
+fn line_edits(before: RuleList, after: RuleList) -> List<Text> {
+  kept = Set.of(after.lines.filter_map(line => line.origin))
+  var edits = List<Text>()
+  for index, line in before.lines {
+    if not kept.has(index) {
+      edits.push("  removed old line {index + 1}: {rule_text(line)}")
+    }
+  }
+
+  for index, line in after.lines {
+    match line.origin {
+      none => edits.push("  added line {index + 1}: {rule_text(line)}")
+      some(origin) if before.lines[origin].raw != line.raw => {
+        was = rule_text(before.lines[origin])
+        edits.push("  narrowed line {index + 1}: {rule_text(line)} (was {was})")
+      }
+      some(_) => {}
+    }
+  }
+
+  edits
+}
+
+fn rule_text(line: Line) -> Text { line.rule?.text else panic("only rules are edited") }
+
+fn explain(change: Edit, goal: Goal, request: Request) -> List<Text> {
+  top = request.entry
+  changed = change.changed.filter(
+    entry => top.covers(entry) and goal.requested_state(entry) == request.state
+  )
+  var summary = "{top.path} {outcome(request.state, not changed.is_empty())}"
+  if top.is_folder() and not changed.is_empty() {
+    files = count_files(goal.inventory.covered_by(top)).with_noun("file", "files")
+    summary.add(" ({count_files(changed)} of {files} changed)")
+  }
+
+  var lines: List<Text> = [summary, "  {reason(change.after, top)}"]
+  if request.state is :synced {
+    for folder in planner.folders_to_reopen(change.before, goal, top) {
+      lines.push("  reopened its parent {folder.path}")
+    }
+  }
+
+  lines
+}
+
+fn count_files(entries: [Entry]) -> Int { entries.count(entry => not entry.is_folder()) }
+
+table outcome(state: State, has_changed: Bool) -> Str {
+  :synced   | true  => "now syncs"
+  :synced   | false => "already syncs"
+  :excluded | true  => "is now excluded"
+  :excluded | false => "is already excluded"
+}
+
+fn reason(list: RuleList, entry: Entry) -> Text {
+  found = list.decider(entry) else return "no rule matches it, so it syncs by default"
+  place = "line {found.index + 1}: {found.rule.text}"
+  if found.entry == entry {
+    "decided by {place}"
+  } else {
+    "hidden inside {found.entry.path}, which is excluded by {place}"
+  }
+}
