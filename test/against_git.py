@@ -1,0 +1,61 @@
+#!/usr/bin/env python3
+# Edits random lists with the built program, and has git say which real files they exclude.
+import os
+import random
+import shutil
+import subprocess
+from pathlib import Path
+
+FOLDERS = ["a", "b", "[a] "]
+NAMES = ["x.o", "y.o", "c", "*", "!x", "#x", "é ", "back\\slash"]
+PATTERNS = ["a", "a", "b", "b", "c", "*", "*", "**", "*.o", "?", "[ab]", "[!a]*", "\\*", "gone"]
+
+
+def random_rule(rng):
+    start = rng.choice(["", "", "/", "/", "!", "!/"])
+    return start + "/".join(rng.choices(PATTERNS, k=rng.randint(1, 3))) + rng.choice(["", "", "/"])
+
+
+def synced_files():
+    command = ["git", "-C", "tree", "ls-files", "-z", "--others", "--exclude-from=../list"]
+    return set(subprocess.check_output(command).decode().split("\0")) - {""}
+
+
+def is_within(path, top):
+    return (path + "/").startswith(top + "/")
+
+
+def try_request(rng, files):
+    names = rng.choice(files).split("/")
+    path = "/".join(names[: rng.randint(1, len(names))])
+    option = rng.choice(["--sync", "--sync", "--exclude"])
+    covered = {file for file in files if is_within(file, path)}
+    expected = synced_files() | covered if option == "--sync" else synced_files() - covered
+
+    old_list = Path("list").read_bytes()
+    subprocess.check_output([os.environ["PROGRAM"], "list", "files", option, path])
+    assert synced_files() == expected, (old_list, option, path)
+
+
+def main():
+    if not shutil.which("git"):
+        Path(os.environ["SKIP_FILE"]).write_text("git isn't installed")
+        return
+
+    rng = random.Random(1)
+    files = [
+        "/".join(rng.choices(FOLDERS, k=rng.randint(0, 3)) + [rng.choice(NAMES)]) for _ in range(80)
+    ]
+    subprocess.run(["git", "init", "-q", "tree"], check=True, capture_output=True)
+    for file in files:
+        Path("tree", file).parent.mkdir(parents=True, exist_ok=True)
+        Path("tree", file).touch()
+    Path("files").write_bytes("\n".join(files).encode())
+
+    for _ in range(100):
+        Path("list").write_text("\n".join(random_rule(rng) for _ in range(rng.randint(1, 10))))
+        for _ in range(5):  # Later requests meet the rules that earlier ones added.
+            try_request(rng, files)
+
+
+main()

@@ -1,0 +1,21 @@
+#!/bin/sh
+# Edits a list of 1,000 rules for an inventory of FILES files, which is 200,000 unless it's set.
+set -e
+count=${FILES:-200000}
+
+awk -v count="$count" 'BEGIN {
+  for (i = 0; i < count; i++) printf "home/p%d/d%d/file%d.e%d\n", i % 100, i % 37, i, i % 997
+}' > files
+awk 'BEGIN {
+  print "/home/"
+  for (i = 0; i < 333; i++) printf "*.e%d\n/home/*/d%d/cache%d*\n!keep%d.*\n", i, i % 37, i, i
+}' > original
+
+cp original list
+"$PROGRAM" list files --sync home/p7/d7/file7.e7 > out
+test "$(grep -c '^  added' out)" = 5
+
+cp original list
+"$PROGRAM" list files --sync home > out
+grep -qF "home/ now syncs ($count of" out
+test "$(grep -c '^  added' out)" = 333
