@@ -2,6 +2,7 @@
 //
 // A rule is only removed if it's in the way of a request, and could never match anything outside
 // that request. Any other rule in the way is overridden from just below it.
+import glob
 import ./entry { Entry }
 import ./goal { Goal }
 import ./rule { Rule, State }
@@ -9,6 +10,9 @@ import ./rule_list { Line, Match, RuleList }
 
 pub fn plan(original: RuleList, goal: Goal) -> RuleList {
   var list = copy original
+
+  // The library's reader doesn't have to try every rule, but it can't say which one matched.
+  indexed = glob.parse_gitignore(original.text())
 
   // Outer paths come first, since they often settle the ones inside them.
   requests = goal.requests.sorted_by(request => request.entry.path[..])
@@ -19,7 +23,7 @@ pub fn plan(original: RuleList, goal: Goal) -> RuleList {
       if reopened.add(folder) { reopen(edit list, goal, folder) }
     }
 
-    sync(edit list, goal, request.entry)
+    sync(edit list, indexed, goal, request.entry)
     if goal.inventory.is_empty_folder(request.entry)
         and original.state(request.entry) is :excluded {
       admit_future_files(edit list, request.entry)
@@ -72,11 +76,12 @@ fn excludes_contents(line: Line, folder: Entry) -> Bool {
 }
 
 // Syncs a requested path and what's inside it. The folders above it have to be open.
-fn sync(edit list: RuleList, goal: Goal, top: Entry) {
+fn sync(edit list: RuleList, original: glob.Gitignore, goal: Goal, top: Entry) {
   set_state(edit list, top, :synced)
 
-  // No edit here excludes anything, so an entry that has been dealt with stays synced.
+  // No edit here excludes anything, so an entry that's synced at any point stays so.
   for entry in goal.inventory.covered_by(top) {
+    if original.last_match(entry.path, entry.is_folder()) is not :ignored { continue }
     if goal.asks(:excluded, entry) { continue }
     while obstacle(list, entry, :synced) is some(found) {
       if found.rule.is_confined_to(top) {
