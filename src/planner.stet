@@ -42,8 +42,8 @@ pub fn plan(original: RuleList, goal: Goal) -> RuleList {
 
 // The excluded folders on the way to an entry that nobody asked to sync whole, outermost first.
 pub fn folders_to_reopen(original: RuleList, goal: Goal, entry: Entry) -> List<Entry> {
-  entry.parents()
-    .filter(folder => original.state(folder) is :excluded and not goal.asks(:synced, folder))
+  found = original.decider(entry) else return []
+  entry.parents().filter(folder => found.entry.covers(folder) and not goal.asks(:synced, folder))
 }
 
 // Opens a folder, and keeps what wasn't asked for in it excluded.
@@ -104,7 +104,7 @@ fn admit_future_files(edit list: RuleList, folder: Entry) {
 fn set_state(edit list: RuleList, entry: Entry, state: State) {
   while confined_obstacle(list, entry, state) is some(found) { list.remove(found.index) }
 
-  if list.state(entry) != state {
+  if (list.last_match(entry)?.rule.effect else :synced) != state {
     insert_below(edit list, related_line(list, entry), Rule.exactly(state, entry))
   }
 }
