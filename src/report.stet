@@ -59,7 +59,7 @@ fn explain(change: Edit, goal: Goal, request: Request) -> List<Text> {
   var summary = "{top.path} {outcome(request.state, not changed.is_empty())}"
   if top.is_folder() and not changed.is_empty() {
     files = count_files(goal.inventory.covered_by(top)).with_noun("file", "files")
-    summary.add(" ({count_files(changed)} of {files} changed)")
+    summary.add(" ({count_files(changed).with_commas()} of {files} changed)")
   }
 
   var lines: List<Text> = [summary, "  {reason(change.after, top)}"]

@@ -17,5 +17,5 @@ test "$(grep -c '^  added' out)" = 5
 
 cp original list
 "$PROGRAM" list files --sync home > out
-grep -qF "home/ now syncs ($count of" out
+tr -d , < out | grep -qF "home/ now syncs ($count of $count files changed)"
 test "$(grep -c '^  added' out)" = 333
