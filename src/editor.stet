@@ -16,7 +16,53 @@ pub data Edit { text: Text, before: RuleList, after: RuleList, changed: List<Ent
 // The planner's edit was wrong, which is a bug.
 pub data FailedCheck {}
 
+spec fn is_asked(goal: Goal, wanted: State, entry: Entry) -> Bool {
+  any request in goal.requests {
+    top = request.entry.path
+    request.state == wanted
+      and (entry.path == top or (top.ends_with("/") and entry.path.starts_with(top)))
+  }
+}
+
 pub fn edit_list(text: Str, goal: Goal) -> Edit {
+  spec was = glob.parse_gitignore(text)
+
+  // Each requested path ends up as requested, with all that's inside it. Every other file keeps its
+  // state.
+  claim if succeeds {
+    now = glob.parse_gitignore(result.text)
+    every entry in goal.inventory.entries {
+      if is_asked(goal, :excluded, entry) {
+        now.ignores(entry.path, entry.is_folder())
+      } else if is_asked(goal, :synced, entry) {
+        not now.ignores(entry.path, entry.is_folder())
+      } else {
+        entry.is_folder() or now.ignores(entry.path, false) == was.ignores(entry.path, false)
+      }
+    }
+  }
+
+  // The harm: an excluded file is never sent out unless it was asked for.
+  claim if succeeds {
+    now = glob.parse_gitignore(result.text)
+    every file in goal.inventory.entries {
+      if not file.is_folder()
+          and was.ignores(file.path, false)
+          and not now.ignores(file.path, false) {
+        is_asked(goal, :synced, file)
+      }
+    }
+  }
+
+  // Requests that are already satisfied leave the list untouched.
+  claim if every entry in goal.inventory.entries {
+    if is_asked(goal, :excluded, entry) or is_asked(goal, :synced, entry) {
+      was.ignores(entry.path, entry.is_folder()) == is_asked(goal, :excluded, entry)
+    }
+  } {
+    succeeds and result.text == text
+  }
+
   before = RuleList.parse(text)
   if is_satisfied(text, goal) { return Edit { text, before, after: before, changed: [] } }
 

@@ -85,6 +85,11 @@ fn edit_file(path: Path, goal: Goal) -> Edit {
 }
 
 fn run(options: Options) -> Text {
+  // The only write is one atomic update, which a dry run never makes.
+  claim never uses files except [files.read, io.update]
+  claim io.update.calls.size <= 1
+  claim if options.dry_run { io.update never called }
+
   wishes = options.wishes.map(wish => wish.request())
   goal = Goal(read_inventory(options.inventory.path()), wishes, options.allow_missing)
   list = options.list.path()
