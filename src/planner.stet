@@ -8,7 +8,23 @@ import ./goal { Goal }
 import ./rule { Rule, State }
 import ./rule_list { Line, Match, RuleList }
 
+// Whether the line matches a requested path, something inside one, or a folder above one.
+spec fn is_involved(line: Line, goal: Goal) -> Bool {
+  any request in goal.requests {
+    line.matches(request.entry)
+      or any inner in goal.inventory.covered_by(request.entry) { line.matches(inner) }
+      or any folder in request.entry.parents() { line.matches(folder) }
+  }
+}
+
+spec fn keeps_uninvolved(before: RuleList, after: RuleList, goal: Goal) -> Bool {
+  every line in before.lines { after.lines.has(line) or is_involved(line, goal) }
+}
+
 pub fn plan(original: RuleList, goal: Goal) -> RuleList {
+  // So a rule that matches nothing today is never removed or rewritten, and nor is a comment.
+  claim keeps_uninvolved(original, result, goal)
+
   var list = copy original
 
   // The library's reader doesn't have to try every rule, but it can't say which one matched.
@@ -18,8 +34,12 @@ pub fn plan(original: RuleList, goal: Goal) -> RuleList {
   requests = goal.requests.sorted_by(request => request.entry.path[..])
   var reopened = Set<Entry>()
   for request in requests {
+    invariant keeps_uninvolved(original, list, goal)
+
     if request.state is :excluded { continue }
     for folder in folders_to_reopen(original, goal, request.entry) {
+      invariant keeps_uninvolved(original, list, goal)
+
       if reopened.add(folder) { reopen(edit list, goal, folder) }
     }
 
@@ -32,6 +52,8 @@ pub fn plan(original: RuleList, goal: Goal) -> RuleList {
 
   // Exclusions come last, since they win inside a folder to sync.
   for request in requests {
+    invariant keeps_uninvolved(original, list, goal)
+
     if request.state is :excluded and list.state(request.entry) is :synced {
       set_state(edit list, request.entry, :excluded)
     }
@@ -48,6 +70,8 @@ pub fn folders_to_reopen(original: RuleList, goal: Goal, entry: Entry) -> List<E
 
 // Opens a folder, and keeps what wasn't asked for in it excluded.
 fn reopen(edit list: RuleList, goal: Goal, folder: Entry) {
+  claim every line in old list.lines { list.lines.has(line) or line.matches(folder) }
+
   others = goal.inventory.children(folder)
     .filter(child => not goal.asks(:synced, child) and not goal.needs_open(child))
 
@@ -77,6 +101,12 @@ fn excludes_contents(line: Line, folder: Entry) -> Bool {
 
 // Syncs a requested path and what's inside it. The folders above it have to be open.
 fn sync(edit list: RuleList, original: glob.Gitignore, goal: Goal, top: Entry) {
+  claim every line in old list.lines {
+    list.lines.has(line)
+      or line.matches(top)
+      or any inner in goal.inventory.covered_by(top) { line.matches(inner) }
+  }
+
   set_state(edit list, top, :synced)
 
   // No edit here excludes anything, so an entry that's synced at any point stays so.
@@ -95,6 +125,8 @@ fn sync(edit list: RuleList, original: glob.Gitignore, goal: Goal, top: Entry) {
 
 // An empty folder has no file to show that a rule such as * would keep everything out of it.
 fn admit_future_files(edit list: RuleList, folder: Entry) {
+  claim every line in old list.lines { list.lines.has(line) }
+
   if list.lines.find_last_where(line => excludes_contents(line, folder)) is some(index) {
     insert_below(edit list, index, Rule.including_everything_in(folder))
   }
@@ -102,6 +134,8 @@ fn admit_future_files(edit list: RuleList, folder: Entry) {
 
 // Gives the entry itself the state. The folders above it have to be open.
 fn set_state(edit list: RuleList, entry: Entry, state: State) {
+  claim every line in old list.lines { list.lines.has(line) or line.matches(entry) }
+
   while confined_obstacle(list, entry, state) is some(found) { list.remove(found.index) }
 
   if (list.last_match(entry)?.rule.effect else :synced) != state {

@@ -56,6 +56,10 @@ pub fn RuleList.text(self) -> Text {
 
 // Doesn't look at the folders above the entry.
 pub fn RuleList.last_match(self, entry: Entry) -> Match? {
+  claim if result is some(found) {
+    found.index < @lines.size and @lines[found.index].matches(entry)
+  }
+
   for index, line in reverse @lines {
     if line.rule is some(rule) and rule.matches(entry) { return Match { index, rule, entry } }
   }
