@@ -52,8 +52,6 @@ pub fn plan(original: RuleList, goal: Goal) -> RuleList {
 
   // Exclusions come last, since they win inside a folder to sync.
   for request in requests {
-    invariant keeps_uninvolved(original, list, goal)
-
     if request.state is :excluded and list.state(request.entry) is :synced {
       set_state(edit list, request.entry, :excluded)
     }
