@@ -16,3 +16,21 @@
 3. None of my rules is deleted just because it matches nothing today.
 4. If what I ask for is already so, my list isn't touched.
 5. My list is never left half written, and a dry run or a refused request doesn't change it.
+
+## Other rules
+- If one request is refused, none is carried out. Their order only affects the report.
+- `--exclude` wins inside a folder that's given to `--sync`.
+- A path can't be absolute or have `..` in it. A request can't be `.`, or have a newline in it.
+- With `--allow-missing`, a missing path is treated as if it existed. It's a file unless it ends in
+  a slash.
+- LIST has to exist, though it may be empty. It, the inventory and the requests have to be UTF-8.
+- Comments, blank lines, malformed patterns and line endings are kept. So is the comment above a
+  rule that's removed.
+- A new rule that has nothing to override goes below the last rule that names the most folders in
+  its path, or else at the end.
+- A reopened folder gets a rule such as `/a/*`, so files that are made there later stay excluded,
+  unless one of the user's exceptions further down matches them. If such an exception would sync an
+  inventoried file, the rule goes below it.
+- Syncing a folder only overrides the rules that exclude something in it today. So `*.key` still
+  excludes a key that's put there later. An empty folder that starts to sync also overrides a rule
+  such as `*`, which would keep everything out of it.
