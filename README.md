@@ -43,8 +43,8 @@ times rules, so hundreds of requests at once against that many files take minute
 
 - **Checked on every run:** each requested path ends up as requested, and every other inventoried
   file keeps its state. It's proved that no edit is accepted otherwise, as judged by the library's
-  gitignore reader. That an acceptable edit is always found is only tested, on 10,000 random cases
-  and against git itself.
+  gitignore reader. That an acceptable edit is always found is only tested, on thousands of random
+  cases and against git itself.
 - **Proved:** if all the requests are already satisfied, the list's text stays the same.
 - **Proved:** planning an edit keeps every line that doesn't match a requested path, something
   inventoried inside one, or a folder above one. So a rule that matches nothing stays.
