@@ -1,3 +1,4 @@
+import ./entry { Entry }
 import ./goal { Goal }
 import ./inventory { Inventory }
 import ./rule { State }
@@ -9,4 +10,23 @@ pub fn goal_of(files: Str, wishes: Str, allow_missing: Bool = false) -> Goal {
 
 fn wish_of(word: Str) -> (Text, State) {
   (word[1..], if word.starts_with("+") { :synced } else { :excluded })
+}
+
+// Every text that's made of 1 to `max_count` of the pieces.
+pub fn all_texts(pieces: [Str], max_count: Int) -> List<Text> {
+  if max_count == 0 { return [] }
+  var starts = all_texts(pieces, max_count - 1)
+  starts.push("")
+  starts.flat_map(start => pieces.map(piece => start + piece))
+}
+
+// About 66,000 lines, with every short mix of gitignore's syntax.
+pub fn short_lines() -> List<Text> {
+  all_texts(["a", "/", "*", "**", "?", "[a/]", `\`, " ", "!"], 5)
+}
+
+// Files and folders for those lines to match.
+pub fn short_entries() -> List<Entry> {
+  folders = all_texts(["a/", "aa/", "*/", "a /"], 3).map(path => Entry { path })
+  folders + folders.map(folder => folder.as_file())
 }

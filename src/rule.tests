@@ -1,3 +1,5 @@
+import ./helpers { short_entries, short_lines }
+
 fn rule(text: Str) -> Rule { Rule.parse(text) else panic("not a rule") }
 
 test "a rule is confined to a path only if it can match nothing else" {
@@ -17,5 +19,17 @@ test "an exact rule matches its own path, and no other" {
     for other in paths.map(path => Entry.parse(path)) {
       if exact.matches(other) { expect other.bare_path() == Entry.parse(own).bare_path() }
     }
+  }
+}
+
+test "no short rule that's confined to a path matches anything outside it" {
+  top = Entry.parse(each("a", "a/", "a/a", "a/a/", "*/", "a /"))
+  outside =
+    short_entries().filter(entry => not top.covers(entry) and entry.bare_path() != top.bare_path())
+  confined =
+    short_lines().filter_map(line => Rule.parse(line)).filter(short => short.is_confined_to(top))
+  expect not confined.is_empty()
+  for short in confined {
+    expect (short.text, outside.filter(entry => short.matches(entry))) == (short.text, [])
   }
 }
