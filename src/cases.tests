@@ -1,0 +1,160 @@
+// Random lists, inventories and requests, and a plain model of what should come of them.
+//
+// The model starts from what a user would type, and uses none of the program's code. So it notices
+// a path that's lost on its way into the goal.
+import glob
+import random
+import ./goal { Goal }
+import ./inventory { Inventory }
+import ./rule { State }
+
+// There are few names, so that rules, files and requests often overlap.
+const names = "a,a,b,b,c,x.o,y.o,*,[a] "
+const patterns = `a,a,b,b,c,x.o,*,*,**,*.o,?,[ab],[!a]*,\*,gone`
+
+pub data Wish { path: Text, state: State }
+
+pub data Case {
+  lines: List<Text>,               // the list's lines, without their endings
+  list: Text,                      // the list's file
+  paths: List<Text>,               // all that exists, in order, with a slash after each folder
+  inventory: Text,                 // the inventory's file
+  wishes: List<Wish>,              // the requests, spelled as `paths` is, with no repeats
+  arguments: List<(Text, State)>,  // the requests as they're typed
+}
+
+fn pick(edit rng: random.Rng, choices: [Str]) -> Text { choices[rng.below(choices.size)] }
+
+fn random_join(edit rng: random.Rng, choices: Str, max_depth: Int) -> Text {
+  pieces = choices.split(',').list()
+  path = List.filled_by(1 + rng.below(max_depth), _ => pick(edit rng, pieces)).join("/")
+  path + pick(edit rng, ["", "", "", "/"])
+}
+
+pub fn random_path(edit rng: random.Rng) -> Text { random_join(edit rng, names, 4) }
+
+fn random_lines(edit rng: random.Rng) -> List<Text> {
+  var lines = List.filled_by(rng.below(10), _ => {
+    start = pick(edit rng, ["", "", "/", "/", "/", "!", "!/", "!/", "#"])
+    pattern = random_join(edit rng, patterns, 3)
+    start + pattern + pick(edit rng, ["", "", "", " "])
+  })
+
+  // Repeats, blank lines and malformed patterns.
+  for _ in 0..rng.below(4) {
+    line = pick(edit rng, lines.map(other => other[..]) + ["", "/a/["])
+    lines.insert(rng.below(lines.size + 1), line)
+  }
+
+  lines
+}
+
+fn random_file(edit rng: random.Rng, lines: [Text], endings: [Str]) -> Text {
+  ending = pick(edit rng, endings)
+  text = pick(edit rng, ["", "", "\u{FEFF}"]) + lines.join(ending)
+  last = lines.last() else return text
+  if last.is_empty() or rng.below(2) == 0 { text + ending } else { text }
+}
+
+// Returns none if the requests contradict each other.
+pub fn random_case(edit rng: random.Rng) -> Case? {
+  lines = random_lines(edit rng)
+  list = random_file(edit rng, lines, ["\n", "\r\n"])
+
+  listed = List.filled_by(1 + rng.below(25), _ => random_path(edit rng))
+  spelled = listed.map(path => pick(edit rng, ["", "./"]) + path)
+  inventory = random_file(edit rng, spelled, ["\n", "\r\n", "\0"])
+  known = Set.of(listed + listed.flat_map(path => folders_above(path)))
+  paths = known.keys().filter(path => not known.has("{path}/")).sorted()
+
+  var wishes = List<Wish>(), arguments = List<(Text, State)>()
+  for _ in 0..=rng.below(4) {
+    path = paths[rng.below(paths.size)]
+    state: State = if rng.below(3) == 0 { :excluded } else { :synced }
+    wishes.push_unique(Wish { path, state })
+    arguments.push((pick(edit rng, [path, path.trim_suffix("/"), "./{path}"]), state))
+  }
+
+  for outer in wishes.filter(wish => wish.state is :excluded) {
+    if wishes.any(wish => wish.state is :synced and is_within(wish.path, outer.path)) {
+      return none
+    }
+  }
+
+  Case { lines, list, paths, inventory, wishes, arguments }
+}
+
+// What the program makes of the case.
+pub fn Case.goal(self) -> Goal { Goal(Inventory.parse(@inventory), @arguments) }
+
+pub fn is_within(path: Str, top: Str) -> Bool { "{path}/".starts_with("{top.trim_suffix("/")}/") }
+
+// Outermost first.
+pub fn folders_above(path: Str) -> List<Text> {
+  var folders = List<Text>()
+  for end in 1..path.size {
+    if path[end - 1] == '/' { folders.push(path[..end]) }
+  }
+
+  folders
+}
+
+// What one line, by itself, says of the path.
+pub fn verdict(line: Str, path: Str) -> glob.IgnoreMatch {
+  glob.parse_gitignore(line).last_match(path, false)
+}
+
+// The deepest request at or above a path says what it should be.
+pub fn Case.wish_for(self, path: Str) -> State? {
+  @wishes.filter(wish => is_within(path, wish.path)).max_by(wish => wish.path.size)?.state
+}
+
+pub fn Case.leads_to_sync(self, path: Str) -> Bool {
+  @wishes.any(wish => wish.state is :synced and is_within(wish.path, path))
+}
+
+pub fn Case.excluded_by(self, list: Str) -> List<Text> {
+  rules = glob.parse_gitignore(list)
+  @paths.filter(path => rules.ignores(path, false))
+}
+
+// Requested paths end up as requested, the folders on the way open, and the rest keep their state.
+pub fn Case.to_exclude(self) -> List<Text> {
+  before = @excluded_by(@list)
+  @paths.filter(path => match @wish_for(path) {
+    some(wanted) => wanted is :excluded
+    none => before.has(path) and not @leads_to_sync(path)
+  })
+}
+
+// A line may only go if it's in a request's way, and spells out that path or a folder above it.
+fn Case.may_lose(self, line: Str) -> Bool {
+  pattern = line.trim_end().trim_prefix("!").trim_suffix("/")
+  if not pattern.has('/') { return false }
+
+  spelled = pattern.trim_prefix("/")
+  @wishes.any(wish => match wish.state {
+    :excluded => spelled == spelling(wish.path) and verdict(line, wish.path) is :included
+    :synced => {
+      is_inside = is_within(spelled, spelling(wish.path))
+      is_parent = folders_above(wish.path).any(folder => spelled == spelling(folder))
+      (is_inside or is_parent) and @paths.any(path => verdict(line, path) is :ignored)
+    }
+  })
+}
+
+fn spelling(path: Str) -> Text { glob.escape(path.trim_suffix("/")) }
+
+// The lines that had to stay, and aren't in the edited list as often or in the same order.
+pub fn Case.lost_lines(self, edited: Str) -> List<Text> {
+  var remaining = edited.lines(), lost = List<Text>()
+  for line in @lines.filter(line => not @may_lose(line)) {
+    if remaining.find(line) is some(at) {
+      remaining.remove_range(0, at + 1)
+    } else {
+      lost.push(line)
+    }
+  }
+
+  lost
+}
