@@ -5,6 +5,7 @@
 import glob
 import ./entry { Entry }
 import ./goal { Goal }
+import ./kept_lines { lines_of }
 import ./planner
 import ./rule { State }
 import ./rule_list { RuleList }
@@ -54,6 +55,11 @@ pub fn edit_list(text: Str, goal: Goal) -> Edit {
     }
   }
 
+  // The text keeps each line that isn't confined to a request and in its way.
+  claim if succeeds {
+    kept_lines.are_kept(lines_of(text), lines_of(result.text), goal)
+  }
+
   // Requests that are already satisfied leave the list untouched.
   claim if every entry in goal.inventory.entries {
     if is_asked(goal, :excluded, entry) or is_asked(goal, :synced, entry) {
@@ -64,12 +70,19 @@ pub fn edit_list(text: Str, goal: Goal) -> Edit {
   }
 
   before = RuleList.parse(text)
+  proof kept_lines.unchanged_are_kept(lines_of(text), goal)
   if is_satisfied(text, goal) { return Edit { text, before, after: before, changed: [] } }
 
   after = planner.plan(before, goal)
   edited = after.text()
-  if not is_satisfied(edited, goal) or not keeps_others(text, edited, goal) { fail FailedCheck {} }
+  if not is_acceptable(text, edited, goal) { fail FailedCheck {} }
   Edit { text: edited, before, after, changed: changed_entries(text, edited, goal) }
+}
+
+fn is_acceptable(before: Str, after: Str, goal: Goal) -> Bool {
+  is_satisfied(after, goal)
+    and keeps_others(before, after, goal)
+    and kept_lines.check(lines_of(before), lines_of(after), goal)
 }
 
 fn state(rules: glob.Gitignore, entry: Entry) -> State {

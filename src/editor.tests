@@ -9,6 +9,12 @@ test "the checks refuse an edit that does too little or too much" {
   expect not keeps_others("/a/", each("", "/a/*\n!/a/b/\nc"), goal)
 }
 
+test "an edit that loses a line is refused, though every file's state is right" {
+  goal = goal_of("a/x.tmp b", "+a")
+  expect is_acceptable("/gone\n*.tmp\n", "/gone\n*.tmp\n!/a/*\n", goal)
+  expect not is_acceptable("/gone\n*.tmp\n", each("*.tmp\n!/a/*\n", "/gone\n"), goal)
+}
+
 test "a request that's already satisfied leaves the text as it is" {
   text = "\u{FEFF}# odd\r\n/a/  \n/a/\n[broken"
   expect edit_list(text, goal_of("a/x b", "-a -a/x +b")).text == text
