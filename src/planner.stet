@@ -7,24 +7,48 @@ import ./entry { Entry }
 import ./goal { Goal }
 import ./rule { Rule, State }
 import ./rule_list { Line, Match, RuleList }
+import ./subsequence
 
-// Whether the line matches a requested path, something inside one, or a folder above one.
-spec fn is_involved(line: Line, goal: Goal) -> Bool {
+// Whether the line keeps the entry from having the state, and could match nothing outside `top`.
+spec fn blocks(line: Line, entry: Entry, state: State, top: Entry) -> Bool {
+  line.rule is some(rule)
+    and rule.matches(entry)
+    and rule.effect != state
+    and rule.is_confined_to(top)
+}
+
+spec fn blocks_sync(line: Line, goal: Goal, top: Entry) -> Bool {
+  blocks(line, top, :synced, top)
+    or any inner in goal.inventory.covered_by(top) { blocks(line, inner, :synced, top) }
+}
+
+// Whether the line is in a request's way, and is only about that path or one folder above it.
+spec fn may_change(line: Line, goal: Goal) -> Bool {
   any request in goal.requests {
-    line.matches(request.entry)
-      or any inner in goal.inventory.covered_by(request.entry) { line.matches(inner) }
-      or any folder in request.entry.parents() { line.matches(folder) }
+    top = request.entry
+    match request.state {
+      :excluded => blocks(line, top, :excluded, top)
+      :synced => blocks_sync(line, goal, top)
+        or any folder in top.parents() { blocks(line, folder, :synced, folder) }
+    }
   }
 }
 
-spec fn keeps_uninvolved(before: RuleList, after: RuleList, goal: Goal) -> Bool {
-  every line in before.lines { after.lines.has(line) or is_involved(line, goal) }
+// Whether all the other lines are still there, as often and in the same order.
+spec fn only_loses(before: RuleList, after: RuleList, may_lose: fn(Line) -> Bool) -> Bool {
+  every kept: List<Line> {
+    if before.keeps(kept) and every line in kept { not may_lose(line) } { after.keeps(kept) }
+  }
 }
 
 pub fn plan(original: RuleList, goal: Goal) -> RuleList {
-  // So a rule that matches nothing today is never removed or rewritten, and nor is a comment.
-  claim keeps_uninvolved(original, result, goal)
+  spec staying = original.lines.filter(line => not may_change(line, goal))
 
+  // So a wide rule is never removed, rewritten or moved. Nor is a comment, or a rule that matches
+  // nothing today.
+  claim result.keeps(staying)
+
+  proof subsequence.filter_is_subsequence(original.lines, line => not may_change(line, goal))
   var list = copy original
 
   // The library's reader doesn't have to try every rule, but it can't say which one matched.
@@ -34,12 +58,15 @@ pub fn plan(original: RuleList, goal: Goal) -> RuleList {
   requests = goal.requests.sorted_by(request => request.entry.path[..])
   var reopened = Set<Entry>()
   for request in requests {
-    invariant keeps_uninvolved(original, list, goal)
+    invariant list.keeps(staying)
 
     if request.state is :excluded { continue }
     for folder in folders_to_reopen(original, goal, request.entry) {
-      invariant keeps_uninvolved(original, list, goal)
+      invariant list.keeps(staying)
 
+      // A parent's own rule is one that may change.
+      prove goal.requests.has(request) and request.entry.parents().has(folder)
+      prove every line in staying { not blocks(line, folder, :synced, folder) }
       if reopened.add(folder) { reopen(edit list, goal, folder) }
     }
 
@@ -52,6 +79,8 @@ pub fn plan(original: RuleList, goal: Goal) -> RuleList {
 
   // Exclusions come last, since they win inside a folder to sync.
   for request in requests {
+    invariant list.keeps(staying)
+
     if request.state is :excluded and list.state(request.entry) is :synced {
       set_state(edit list, request.entry, :excluded)
     }
@@ -68,7 +97,7 @@ pub fn folders_to_reopen(original: RuleList, goal: Goal, entry: Entry) -> List<E
 
 // Opens a folder, and keeps what wasn't asked for in it excluded.
 fn reopen(edit list: RuleList, goal: Goal, folder: Entry) {
-  claim every line in old list.lines { list.lines.has(line) or line.matches(folder) }
+  claim only_loses(old list, list, line => blocks(line, folder, :synced, folder))
 
   others = goal.inventory.children(folder)
     .filter(child => not goal.asks(:synced, child) and not goal.needs_open(child))
@@ -99,19 +128,19 @@ fn excludes_contents(line: Line, folder: Entry) -> Bool {
 
 // Syncs a requested path and what's inside it. The folders above it have to be open.
 fn sync(edit list: RuleList, original: glob.Gitignore, goal: Goal, top: Entry) {
-  claim every line in old list.lines {
-    list.lines.has(line)
-      or line.matches(top)
-      or any inner in goal.inventory.covered_by(top) { line.matches(inner) }
-  }
+  claim only_loses(old list, list, line => blocks_sync(line, goal, top))
 
   set_state(edit list, top, :synced)
 
   // No edit here excludes anything, so an entry that's synced at any point stays so.
   for entry in goal.inventory.covered_by(top) {
+    invariant only_loses(old list, list, line => blocks_sync(line, goal, top))
+
     if original.last_match(entry.path, entry.is_folder()) is not :ignored { continue }
     if goal.asks(:excluded, entry) { continue }
     while obstacle(list, entry, :synced) is some(found) {
+      invariant only_loses(old list, list, line => blocks_sync(line, goal, top))
+
       if found.rule.is_confined_to(top) {
         list.remove(found.index)
       } else {
@@ -123,7 +152,7 @@ fn sync(edit list: RuleList, original: glob.Gitignore, goal: Goal, top: Entry) {
 
 // An empty folder has no file to show that a rule such as * would keep everything out of it.
 fn admit_future_files(edit list: RuleList, folder: Entry) {
-  claim every line in old list.lines { list.lines.has(line) }
+  claim only_loses(old list, list, _ => false)
 
   if list.lines.find_last_where(line => excludes_contents(line, folder)) is some(index) {
     insert_below(edit list, index, Rule.including_everything_in(folder))
@@ -132,7 +161,7 @@ fn admit_future_files(edit list: RuleList, folder: Entry) {
 
 // Gives the entry itself the state. The folders above it have to be open.
 fn set_state(edit list: RuleList, entry: Entry, state: State) {
-  claim every line in old list.lines { list.lines.has(line) or line.matches(entry) }
+  claim only_loses(old list, list, line => blocks(line, entry, state, entry))
 
   while confined_obstacle(list, entry, state) is some(found) { list.remove(found.index) }
 

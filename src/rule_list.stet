@@ -1,6 +1,7 @@
 // An exclusion list, which is kept line by line so that it's written back just as it was read.
 import ./entry { Entry }
 import ./rule { Rule, State }
+import ./subsequence { is_subsequence, kept_by_insertion, kept_by_removal }
 
 const byte_order_mark = "\u{FEFF}"
 
@@ -57,7 +58,10 @@ pub fn RuleList.text(self) -> Text {
 // Doesn't look at the folders above the entry.
 pub fn RuleList.last_match(self, entry: Entry) -> Match? {
   claim if result is some(found) {
-    found.index < @lines.size and @lines[found.index].matches(entry)
+    found.index < @lines.size
+      and @lines[found.index].matches(entry)
+      and @lines[found.index].rule is some(rule)
+      and identical(rule, found.rule)
   }
 
   for index, line in reverse @lines {
@@ -80,13 +84,37 @@ pub fn RuleList.decider(self, entry: Entry) -> Match? {
 // What no rule decides is synced.
 pub fn RuleList.state(self, entry: Entry) -> State { @decider(entry)?.rule.effect else :synced }
 
+// Whether the list has all these lines, as often and in the same order.
+pub spec fn RuleList.keeps(self, lines: [Line]) -> Bool { is_subsequence(lines, @lines) }
+
 pub fn RuleList.insert(edit self, index: Size, take rule: Rule) {
+  claim every kept: List<Line> {
+    if (old self).keeps(kept) { @keeps(kept) }
+  } by {
+    kept_by_insertion(kept, old @lines, index, @lines[index])
+  }
+
   @lines.insert(index, @line_for(rule, none))
 }
 
-pub fn RuleList.remove(edit self, index: Size) { _ = @lines.remove(index) }
+pub fn RuleList.remove(edit self, index: Size) {
+  claim every kept: List<Line> {
+    if (old self).keeps(kept) and not kept.has((old @lines)[index]) { @keeps(kept) }
+  } by {
+    kept_by_removal(kept, old @lines, index)
+  }
+
+  _ = @lines.remove(index)
+}
 
 pub fn RuleList.rewrite(edit self, index: Size, take rule: Rule) {
+  claim every kept: List<Line> {
+    if (old self).keeps(kept) and not kept.has((old @lines)[index]) { @keeps(kept) }
+  } by {
+    kept_by_removal(kept, old @lines, index)
+    kept_by_insertion(kept, (old @lines).without(index), index, @lines[index])
+  }
+
   @lines[index] = @line_for(rule, @lines[index].origin)
 }
 

@@ -27,3 +27,28 @@ pub proof fn extended_by_match<T: Exact>(part: [T], whole: [T], end: Int, at: In
 
   kept_by_longer_prefix(part, whole, end, at)
 }
+
+pub proof fn kept_by_insertion<T: Exact>(part: [T], whole: [T], at: Int, item: T) {
+  require 0 <= at <= whole.size, is_subsequence(part, whole)
+  decreases whole.size
+  claim is_subsequence(part, whole[..at] + [item] + whole[at..])
+
+  if at < whole.size and part.size > 0 {
+    rest = whole[..whole.size - 1]
+    earlier = if is_subsequence(part, rest) { part } else { part[..part.size - 1] }
+    kept_by_insertion(earlier, rest, at, item)
+  }
+}
+
+pub proof fn kept_by_removal<T: Exact>(part: [T], whole: [T], at: Int) {
+  require 0 <= at < whole.size, is_subsequence(part, whole)
+  require every item in part { not identical(item, whole[at]) }
+  decreases whole.size
+  claim is_subsequence(part, whole.without(at))
+
+  if at < whole.size - 1 and part.size > 0 {
+    rest = whole[..whole.size - 1]
+    earlier = if is_subsequence(part, rest) { part } else { part[..part.size - 1] }
+    kept_by_removal(earlier, rest, at)
+  }
+}
