@@ -12,6 +12,11 @@ pub table PathProblem | message: Str {
 
 // Reads a path as a person or `find` writes it, such as ./a//b/, into its one spelling.
 pub fn Entry.parse(text: Str) -> Entry {
+  // An inventory skips such a line, so it mustn't have a name in it.
+  claim if fails :top {
+    every name in text.parts('/') { name == "" or name == "." }
+  }
+
   if text.starts_with("/") { fail PathProblem.absolute }
   names = text.split('/').filter(name => name != "" and name != ".")
   if names.has("..") { fail PathProblem.goes_up }
@@ -29,15 +34,35 @@ pub fn Entry.bare_path(self) -> Str { @path.trim_suffix("/") }
 
 pub fn Entry.as_file(self) -> Entry { Entry { path: @bare_path() } }
 
-pub fn Entry.as_folder(self) -> Entry { Entry { path: "{@bare_path()}/" } }
+pub fn Entry.as_folder(self) -> Entry {
+  claim result.is_folder() and result.is_named_by(self)
+
+  Entry { path: "{@bare_path()}/" }
+}
+
+// A folder may be named without its slash.
+pub spec fn Entry.is_named_by(self, name: Entry) -> Bool {
+  self == name or (not name.path.ends_with("/") and @path == name.path + "/")
+}
 
 // Whether `other` is this entry, or is inside it at any depth.
 pub fn Entry.covers(self, other: Entry) -> Bool {
   if @is_folder() { other.path.starts_with(@path) } else { other.path == @path }
 }
 
+pub spec fn Entry.is_above(self, other: Entry) -> Bool {
+  @path.ends_with("/") and other.path.starts_with(@path) and @path.size < other.path.size
+}
+
 // The folder that this is directly in, or none at the top.
 pub fn Entry.parent(self) -> Entry? {
+  claim if result is some(parent) { parent.is_above(self) }
+  claim every other: Entry {
+    if other.is_above(self) {
+      result is some(parent) and (other == parent or other.is_above(parent))
+    }
+  }
+
   (folder, some(_)) = @bare_path().cut_last('/') else return none
   Entry { path: "{folder}/" }
 }

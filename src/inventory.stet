@@ -4,30 +4,122 @@ import ./entry { Entry, PathProblem }
 // `entries` is sorted by path, so each folder is followed directly by all that's inside it. It has
 // every folder above each entry.
 pub type Inventory { pub readonly entries: List<Entry> }
+  claim is_in_order(@entries)
+  claim every entry in @entries {
+    every folder: Entry {
+      if folder.is_above(entry) { @entries.has(folder) }
+    }
+  }
 
 pub data BadLine { number: Int, problem: PathProblem }
 
+spec fn is_in_order(entries: [Entry]) -> Bool {
+  every i in 0..entries.size {
+    every j in 0..i { entries[j].path < entries[i].path }
+  }
+}
+
+// Whether the entry is there, with or without a slash added.
+pub spec fn Inventory.includes(self, entry: Entry) -> Bool {
+  any other in @entries { other.is_named_by(entry) }
+}
+
+// Whether each line of the text is in the inventory, unless it names nothing, as a blank one does.
+pub spec fn Inventory.has_every_line(self, text: Str) -> Bool {
+  body = text.trim_prefix("\u{FEFF}")
+  if body.has('\0') {
+    every line in body.split('\0') { @has_line(line) }
+  } else {
+    every line in body.lines() { @has_line(line) }
+  }
+}
+
+spec fn Inventory.has_line(self, line: Str) -> Bool {
+  if Entry.parse(line) returns entry { @includes(entry) } else { Entry.parse(line) fails :top }
+}
+
+spec fn leads_to_any(entry: Entry, listed: [Entry]) -> Bool {
+  any other in listed { entry == other or entry.is_above(other) }
+}
+
 // A name that has something inside it is a folder, even if it was given with no slash.
 pub fn Inventory.of(listed: [Entry]) -> Inventory {
-  var folders = Set<Entry>()
-  for entry in listed {
-    var next: Entry? = if entry.is_folder() { entry } else { entry.parent() }
-    while next is some(folder) and folders.add(folder) { next = folder.parent() }
-  }
+  claim every entry in listed { result.includes(entry) }
 
+  // Nothing is made up. So a file is only taken for a folder if something is listed in that.
+  claim every entry in result.entries { leads_to_any(entry, listed) }
+
+  folders = folders_in(listed)
   var entries = listed.filter(entry => not folders.has(entry.as_folder()))
+  spec all_folders = folders
   entries.append(folders.into_list())
+  prove every folder in all_folders { entries.has(folder) }
+  prove every entry in listed { entries.has(entry) or entries.has(entry.as_folder()) }
+  prove every entry in entries { leads_to_any(entry, listed) }
+  Inventory { entries: in_order(entries) }
+}
+
+fn in_order(take entries: List<Entry>) -> List<Entry> {
+  claim is_in_order(result)
+  claim every entry: Entry { result.has(entry) == (old entries).has(entry) }
+
   entries.sort_with((a, b) => a.path < b.path)
   entries.dedup()
-  Inventory { entries }
+  entries
+}
+
+// The folders that are listed, or are above something that is.
+fn folders_in(listed: [Entry]) -> Set<Entry> {
+  claim every folder in result { leads_to_any(folder, listed) }
+  claim every entry in listed { has_parents(result, entry, none) }
+
+  var folders = Set<Entry>()
+  for done, entry in listed {
+    invariant every folder in folders { leads_to_any(folder, listed) }
+    invariant every folder in folders { has_parents(folders, folder, none) }
+    invariant every other in listed[..done] { has_parents(folders, other, none) }
+
+    var next: Entry? = if entry.is_folder() { entry } else { entry.parent() }
+    while next is some(folder) and folders.add(folder) {
+      invariant if next is some(other) { other == entry or other.is_above(entry) }
+      invariant every other in folders { leads_to_any(other, listed) }
+      invariant every other in folders { has_parents(folders, other, next) }
+      invariant every other in listed[..done] { has_parents(folders, other, none) }
+      invariant has_parents(folders, entry, next)
+
+      // So the climb can stop at a folder that's already in the set.
+      invariant every other in folders {
+        has_parents(folders, other, none) or (next is some(pending) and pending.is_above(other))
+      }
+
+      next = folder.parent()
+    }
+  }
+
+  folders
+}
+
+// Whether the set has each folder above the entry, apart from `pending` and those above that.
+spec fn has_parents(folders: Set<Entry>, entry: Entry, pending: Entry?) -> Bool {
+  every folder: Entry {
+    if folder.is_above(entry) {
+      folders.has(folder) or (pending is some(next) and (folder == next or folder.is_above(next)))
+    }
+  }
 }
 
 // Reads a path from each line, or paths that end in NUL bytes, as `find -print0` writes them.
 pub fn Inventory.parse(text: Str) -> Inventory {
+  claim if succeeds { result.has_every_line(text) }
+
   body = text.trim_prefix("\u{FEFF}")
   lines = if body.has('\0') { body.split('\0').list() } else { body.lines() }
   var listed = List<Entry>()
   for index, line in lines {
+    invariant every done in lines[..index] {
+      if Entry.parse(done) returns entry { listed.has(entry) } else { Entry.parse(done) fails :top }
+    }
+
     entry = Entry.parse(line) catch problem {
       if problem is :top { continue }  // A blank line, or the "." that `find` begins with.
       fail BadLine { number: index + 1, problem }
@@ -41,11 +133,43 @@ pub fn Inventory.parse(text: Str) -> Inventory {
 
 // The entry itself and all that's inside it, with each folder before its contents.
 pub fn Inventory.covered_by(self, top: Entry) -> [Entry] {
+  claim every entry: Entry {
+    result.has(entry) == (@entries.has(entry) and top.covers(entry))
+  }
+
+  prove every entry in @entries {
+    if top.covers(entry) { not (entry.path < top.path) }
+  } by {
+    less_past(entry.path, top.path, top.path.size)
+  }
+
+  prove @entries.is_partitioned(entry => entry.path < top.path)
   rest = @entries[@entries.partition_point(entry => entry.path < top.path)..]
+  prove every i in 0..rest.size {
+    every j in 0..i {
+      if top.covers(rest[i]) { top.covers(rest[j]) }
+    }
+  } by {
+    shares_prefix(top.path, rest[j].path, rest[i].path)
+  }
+
   rest[..rest.partition_point(entry => top.covers(entry))]
 }
 
-pub fn Inventory.has(self, entry: Entry) -> Bool { not @covered_by(entry).is_empty() }
+// What sorts between a prefix and a text that starts with it starts with it too.
+proof fn shares_prefix(prefix: [u8], between: [u8], text: [u8]) {
+  require text.starts_with(prefix), not between.less(prefix), between.less(text)
+  decreases prefix.size
+  claim between.starts_with(prefix)
+
+  if prefix.size > 0 { shares_prefix(prefix[1..], between[1..], text[1..]) }
+}
+
+pub fn Inventory.has(self, entry: Entry) -> Bool {
+  claim result == @entries.has(entry)
+
+  not @covered_by(entry).is_empty()
+}
 
 pub fn Inventory.is_empty_folder(self, entry: Entry) -> Bool {
   entry.is_folder() and @covered_by(entry).size == 1
@@ -53,6 +177,9 @@ pub fn Inventory.is_empty_folder(self, entry: Entry) -> Bool {
 
 // People leave the slash off a folder's name. This puts it back.
 pub fn Inventory.resolve(self, entry: Entry) -> Entry {
+  claim result.is_named_by(entry)
+  claim @entries.has(result) == @includes(entry)
+
   if @has(entry.as_folder()) { entry.as_folder() } else { entry }
 }
 
