@@ -21,6 +21,7 @@ pub data Case {
   inventory: Text,                 // the inventory's file
   wishes: List<Wish>,              // the requests, spelled as `paths` is, with no repeats
   arguments: List<(Text, State)>,  // the requests as they're typed
+  allow_missing: Bool,
 }
 
 fn pick(edit rng: random.Rng, choices: [Str]) -> Text { choices[rng.below(choices.size)] }
@@ -62,8 +63,6 @@ pub fn random_case(edit rng: random.Rng) -> Case? {
   list = random_file(edit rng, lines, ["\n", "\r\n"])
 
   listed = List.filled_by(1 + rng.below(25), _ => random_path(edit rng))
-  spelled = listed.map(path => pick(edit rng, ["", "./"]) + path)
-  inventory = random_file(edit rng, spelled, ["\n", "\r\n", "\0"])
   known = Set.of(listed + listed.flat_map(path => folders_above(path)))
   paths = known.keys().filter(path => not known.has("{path}/")).sorted()
 
@@ -81,11 +80,24 @@ pub fn random_case(edit rng: random.Rng) -> Case? {
     }
   }
 
-  Case { lines, list, paths, inventory, wishes, arguments }
+  // Sometimes the requested files don't exist yet. Then each folder needs its slash, as it may be
+  // empty.
+  allow_missing = rng.below(4) == 0
+  existing = if allow_missing {
+    paths.filter(path => path.ends_with("/") or not wishes.any(wish => wish.path == path))
+  } else {
+    listed
+  }
+
+  spelled = existing.map(path => pick(edit rng, ["", "./"]) + path)
+  inventory = random_file(edit rng, spelled, ["\n", "\r\n", "\0"])
+  Case { lines, list, paths, inventory, wishes, arguments, allow_missing }
 }
 
 // What the program makes of the case.
-pub fn Case.goal(self) -> Goal { Goal(Inventory.parse(@inventory), @arguments) }
+pub fn Case.goal(self) -> Goal {
+  Goal(Inventory.parse(@inventory), @arguments, @allow_missing)
+}
 
 pub fn is_within(path: Str, top: Str) -> Bool { "{path}/".starts_with("{top.trim_suffix("/")}/") }
 

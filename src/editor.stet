@@ -28,8 +28,15 @@ spec fn is_asked(goal: Goal, wanted: State, entry: Entry) -> Bool {
 pub fn edit_list(text: Str, goal: Goal) -> Edit {
   spec was = glob.parse_gitignore(text)
 
-  // Each requested path ends up as requested, with all that's inside it. Every other file keeps its
-  // state.
+  // Each requested path ends up as requested.
+  claim if succeeds {
+    now = glob.parse_gitignore(result.text)
+    every request in goal.requests {
+      now.ignores(request.entry.path, request.entry.is_folder()) == (request.state is :excluded)
+    }
+  }
+
+  // So does all that's inside one. Every other file keeps its state.
   claim if succeeds {
     now = glob.parse_gitignore(result.text)
     every entry in goal.inventory.entries {

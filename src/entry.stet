@@ -69,8 +69,27 @@ pub fn Entry.parent(self) -> Entry? {
 
 // The folders that this is in, outermost first.
 pub fn Entry.parents(self) -> List<Entry> {
+  claim every folder: Entry { result.has(folder) == folder.is_above(self) }
+  claim every i in 0..result.size {
+    every j in 0..i { result[j].is_above(result[i]) }
+  }
+
   var folders = List<Entry>(), next = @parent()
   while next is some(folder) {
+    invariant every other: Entry {
+      other.is_above(self)
+        == (folders.has(other)
+          or (next is some(pending) and (other == pending or other.is_above(pending))))
+    }
+
+    invariant if next is some(pending) {
+      every other in folders { pending.is_above(other) }
+    }
+
+    invariant every i in 0..folders.size {
+      every j in 0..i { folders[i].is_above(folders[j]) }
+    }
+
     folders.push(folder)
     next = folder.parent()
   }

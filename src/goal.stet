@@ -9,6 +9,31 @@ pub data Request { entry: Entry, state: State }
 // Every requested entry is in the inventory, and nothing to sync is covered by something to
 // exclude.
 pub type Goal { pub readonly inventory: Inventory, pub readonly requests: List<Request> }
+  claim every request in @requests { @inventory.entries.has(request.entry) }
+  claim are_compatible(@requests)
+
+spec fn are_compatible(requests: [Request]) -> Bool {
+  every outer in requests {
+    every inner in requests {
+      if outer.state is :excluded and outer.entry.covers(inner.entry) { inner.state is :excluded }
+    }
+  }
+}
+
+// Whether each wish has become a request, and there are no others.
+pub spec fn Goal.asks_exactly(self, wishes: [(Text, State)]) -> Bool {
+  (every wish in wishes {
+    any request in @requests { request.is_for(wish) }
+  })
+    and every request in @requests {
+      any wish in wishes { request.is_for(wish) }
+    }
+}
+
+pub spec fn Request.is_for(self, wish: (Text, State)) -> Bool {
+  (path, state) = wish
+  @state == state and Entry.parse(path) returns named and @entry.is_named_by(named)
+}
 
 pub type Refusal =
   | bad_path(Text, PathProblem)
@@ -38,10 +63,15 @@ pub fn Goal.new(
   wishes: [(Text, State)],
   allow_missing: Bool = false,
 ) -> Goal {
+  claim if succeeds { result.asks_exactly(wishes) }
+  claim if succeeds {
+    every entry in (old known).entries { result.inventory.entries.has(entry) }
+  }
+
   named = wishes.map(((path, state)) => Request { entry: requested_entry(known, path), state })
   missing = named.map(request => request.entry).filter(entry => not known.has(entry))
   if missing.first() is some(entry) and not allow_missing { fail Refusal.not_in_inventory(entry) }
-  inventory = if missing.is_empty() { known } else { Inventory.of(known.entries + missing) }
+  inventory = if missing.is_empty() { known } else { with_missing(known, missing) }
 
   // A missing path has become a folder if another one is inside it.
   resolved = named.map(request => Request { ..request, entry: inventory.resolve(request.entry) })
@@ -50,7 +80,39 @@ pub fn Goal.new(
   Goal { inventory, requests }
 }
 
+fn with_missing(known: Inventory, missing: [Entry]) -> Inventory {
+  proved require every entry in missing { leaves_files(known, entry) }
+  claim every entry in known.entries { result.entries.has(entry) }
+  claim every entry in missing { result.includes(entry) }
+
+  listed = known.entries + missing
+  prove every entry in known.entries { leaves_files(known, entry) }
+  prove every entry in listed { leaves_files(known, entry) }
+  inventory = Inventory.of(listed)
+  prove every entry in known.entries { inventory.includes(entry) }
+  prove every entry in inventory.entries {
+    every file in known.entries { entry == file or not entry.is_named_by(file) }
+  }
+
+  inventory
+}
+
+// Whether the entry can be added without turning one of the inventory's files into a folder.
+spec fn leaves_files(inventory: Inventory, entry: Entry) -> Bool {
+  every step: Entry {
+    every file in inventory.entries {
+      if (step == entry or step.is_above(entry)) and step.is_named_by(file) { step == file }
+    }
+  }
+}
+
 fn requested_entry(inventory: Inventory, path: Str) -> Entry {
+  claim if succeeds {
+    Entry.parse(path) returns named and result.is_named_by(named)
+  }
+
+  claim if succeeds { leaves_files(inventory, result) }
+
   if path.has('\n') { fail Refusal.has_line_break(path) }
   entry = Entry.parse(path) catch problem { fail Refusal.bad_path(path, problem) }
   for step in entry.parents() + [entry] {
@@ -63,6 +125,8 @@ fn requested_entry(inventory: Inventory, path: Str) -> Entry {
 }
 
 fn refuse_conflicts(requests: [Request]) {
+  claim succeeds == are_compatible(requests)
+
   for outer in requests {
     for inner in requests {
       if outer.state is :excluded and inner.state is :synced and outer.entry.covers(inner.entry) {

@@ -2,13 +2,16 @@
 import ./entry { Entry, PathProblem }
 
 // `entries` is sorted by path, so each folder is followed directly by all that's inside it. It has
-// every folder above each entry.
+// every folder above each entry, and no name as both a file and a folder.
 pub type Inventory { pub readonly entries: List<Entry> }
   claim is_in_order(@entries)
   claim every entry in @entries {
     every folder: Entry {
       if folder.is_above(entry) { @entries.has(folder) }
     }
+  }
+  claim every entry in @entries {
+    every other in @entries { other == entry or not other.is_named_by(entry) }
   }
 
 pub data BadLine { number: Int, problem: PathProblem }
@@ -38,7 +41,7 @@ spec fn Inventory.has_line(self, line: Str) -> Bool {
   if Entry.parse(line) returns entry { @includes(entry) } else { Entry.parse(line) fails :top }
 }
 
-spec fn leads_to_any(entry: Entry, listed: [Entry]) -> Bool {
+pub spec fn leads_to_any(entry: Entry, listed: [Entry]) -> Bool {
   any other in listed { entry == other or entry.is_above(other) }
 }
 
@@ -56,6 +59,15 @@ pub fn Inventory.of(listed: [Entry]) -> Inventory {
   prove every folder in all_folders { entries.has(folder) }
   prove every entry in listed { entries.has(entry) or entries.has(entry.as_folder()) }
   prove every entry in entries { leads_to_any(entry, listed) }
+  prove every entry in entries {
+    all_folders.has(entry) or not all_folders.has(entry.as_folder())
+  }
+
+  prove every entry in entries { all_folders.has(entry) == entry.is_folder() }
+  prove every entry in entries {
+    every other in entries { other == entry or not other.is_named_by(entry) }
+  }
+
   Inventory { entries: in_order(entries) }
 }
 
@@ -70,22 +82,26 @@ fn in_order(take entries: List<Entry>) -> List<Entry> {
 
 // The folders that are listed, or are above something that is.
 fn folders_in(listed: [Entry]) -> Set<Entry> {
-  claim every folder in result { leads_to_any(folder, listed) }
+  claim every folder in result { folder.is_folder() and leads_to_any(folder, listed) }
   claim every entry in listed { has_parents(result, entry, none) }
+  claim every entry in listed { result.has(entry) or not entry.is_folder() }
 
   var folders = Set<Entry>()
   for done, entry in listed {
-    invariant every folder in folders { leads_to_any(folder, listed) }
+    invariant every folder in folders { folder.is_folder() and leads_to_any(folder, listed) }
     invariant every folder in folders { has_parents(folders, folder, none) }
     invariant every other in listed[..done] { has_parents(folders, other, none) }
+    invariant every other in listed[..done] { folders.has(other) or not other.is_folder() }
 
     var next: Entry? = if entry.is_folder() { entry } else { entry.parent() }
     while next is some(folder) and folders.add(folder) {
-      invariant if next is some(other) { other == entry or other.is_above(entry) }
-      invariant every other in folders { leads_to_any(other, listed) }
+      invariant if next is some(other) { other.is_folder() and other.covers(entry) }
+      invariant every other in folders { other.is_folder() and leads_to_any(other, listed) }
       invariant every other in folders { has_parents(folders, other, next) }
       invariant every other in listed[..done] { has_parents(folders, other, none) }
       invariant has_parents(folders, entry, next)
+      invariant every other in listed[..done] { folders.has(other) or not other.is_folder() }
+      invariant folders.has(entry) or next == entry or not entry.is_folder()
 
       // So the climb can stop at a folder that's already in the set.
       invariant every other in folders {

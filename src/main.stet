@@ -50,6 +50,13 @@ fn decode(contents: [u8], name: Str) -> Str {
 }
 
 fn read_inventory(path: Path?) -> Inventory {
+  claim before io.reader_or_stdin(opened) { identical(opened, path) }
+  claim if succeeds {
+    any io.Reader.read_all(_, _) returned contents {
+      contents.utf8() is some(text) and result.has_every_line(text)
+    }
+  }
+
   contents = io.reader_or_stdin(path).read_all()
   Inventory.parse(decode(contents, "inventory")) catch inventory.BadLine(line) {
     fail bad_file("line {line.number} of the inventory: {line.problem.message}")
@@ -57,6 +64,14 @@ fn read_inventory(path: Path?) -> Inventory {
 }
 
 fn Wish.request(self) -> (Text, State) {
+  claim if succeeds {
+    (path, state) = result
+    match self {
+      :sync(argument) => state is :synced and path.bytes == system.raw_name_bytes(argument)
+      :exclude(argument) => state is :excluded and path.bytes == system.raw_name_bytes(argument)
+    }
+  }
+
   (argument, state) = match self {
     :sync(path) => (path, State.synced)
     :exclude(path) => (path, State.excluded)
@@ -67,7 +82,42 @@ fn Wish.request(self) -> (Text, State) {
   (path, state)
 }
 
+fn Options.requests(self) -> List<(Text, State)> {
+  claim if succeeds {
+    result.size == @wishes.size and every index, wish in @wishes { result[index] == wish.request() }
+  }
+
+  @wishes.map(wish => wish.request())
+}
+
+fn read_goal(options: Options) -> Goal {
+  // The requests are just those on the command line.
+  claim if succeeds {
+    options.requests() returns wishes and result.asks_exactly(wishes)
+  }
+
+  // All of the inventory is there.
+  claim if succeeds {
+    any read_inventory(path) returned known {
+      identical(path, options.inventory.path())
+        and every entry in known.entries { result.inventory.entries.has(entry) }
+    }
+  }
+
+  wishes = options.requests()
+  Goal(read_inventory(options.inventory.path()), wishes, options.allow_missing)
+}
+
+// Whether this is the edit that passed the editor's checks, for a list with these contents.
+spec fn is_checked(change: Edit, contents: [u8], goal: Goal) -> Bool {
+  any editor.edit_list(text, checked_goal) returned checked {
+    text.bytes == contents and identical(checked_goal, goal) and identical(checked, change)
+  }
+}
+
 fn edit_contents(contents: [u8], goal: Goal) -> Edit {
+  claim if succeeds { is_checked(result, contents, goal) }
+
   editor.edit_list(decode(contents, "list"), goal)
 }
 
@@ -75,6 +125,14 @@ fn edit_contents(contents: [u8], goal: Goal) -> Edit {
 fn edit_file(path: Path, goal: Goal) -> Edit {
   var saved: Edit? = none
   io.update(path, found => {
+    // What's saved is exactly the text that was checked, and that the report will describe.
+    claim if succeeds {
+      found is some(contents)
+        and saved is some(change)
+        and is_checked(change, contents, goal)
+        and result == change.text.bytes
+    }
+
     contents = found else fail io.error(path, :missing)
     change = edit_contents(contents, goal)
     saved = change
@@ -90,8 +148,17 @@ fn run(options: Options) -> Text {
   claim io.update.calls.size <= 1
   claim if options.dry_run { io.update never called }
 
-  wishes = options.wishes.map(wish => wish.request())
-  goal = Goal(read_inventory(options.inventory.path()), wishes, options.allow_missing)
+  // It's `edit_file`'s update, of LIST, for the goal that was read. A real run can't succeed
+  // without it.
+  claim never uses io.update except [edit_file]
+  claim before io.update(path) { identical(path, options.list.path()) }
+  claim before editor.edit_list(_, goal) {
+    any read_goal(given) returned wanted { identical(given, options) and identical(wanted, goal) }
+  }
+
+  claim if succeeds and not options.dry_run { io.update returned _ }
+
+  goal = read_goal(options)
   list = options.list.path()
   if options.inventory.path() is some(other) and io.is_same_file(list, other) {
     fail bad_file("the list and the inventory are the same file")
@@ -102,6 +169,12 @@ fn run(options: Options) -> Text {
 }
 
 fn main() -> u8 {
+  claim never uses files except [run]
+  claim run.calls.size <= 1
+  claim before run(options) {
+    any cli.read<Options>(_, _, _, _, _) returned given { identical(given, options) }
+  }
+
   options = cli.read<Options>("syncedit") catch e { return cli.report(e) }
   output = run(options) catch e {
     failure = match e {
