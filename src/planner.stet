@@ -163,7 +163,11 @@ fn admit_future_files(edit list: RuleList, folder: Entry) {
 fn set_state(edit list: RuleList, entry: Entry, state: State) {
   claim only_loses(old list, list, line => blocks(line, entry, state, entry))
 
-  while confined_obstacle(list, entry, state) is some(found) { list.remove(found.index) }
+  while confined_obstacle(list, entry, state) is some(found) {
+    invariant only_loses(old list, list, line => blocks(line, entry, state, entry))
+
+    list.remove(found.index)
+  }
 
   if (list.last_match(entry)?.rule.effect else :synced) != state {
     insert_below(edit list, related_line(list, entry), Rule.exactly(state, entry))
@@ -195,6 +199,8 @@ fn related_line(list: RuleList, entry: Entry) -> Size? {
 // Inserts the rule after any that were already added below the line, so that they read in the order
 // they were made. With no line, it goes at the end.
 fn insert_below(edit list: RuleList, line: Size?, take rule: Rule) {
+  claim only_loses(old list, list, _ => false)
+
   var index = if line is some(above) { above + 1 } else { list.lines.size }
   while list.lines.get(index) is some(next) and next.origin is none { index += 1 }
   list.insert(index, rule)

@@ -55,13 +55,36 @@ pub fn RuleList.text(self) -> Text {
   }
 }
 
+spec fn RuleList.matches_last(self, index: Int, entry: Entry) -> Bool {
+  0 <= index < @lines.size
+    and @lines[index].matches(entry)
+    and every later in index + 1..@lines.size { not @lines[later].matches(entry) }
+}
+
+spec fn RuleList.is_last_match(self, found: Match) -> Bool {
+  @matches_last(found.index, found.entry)
+    and @lines[found.index].rule is some(rule)
+    and identical(rule, found.rule)
+}
+
+// Whether the last rule that matches the folder excludes it.
+spec fn RuleList.closes(self, folder: Entry) -> Bool {
+  any index, line in @lines {
+    @matches_last(index, folder) and line.rule is some(rule) and rule.effect is :excluded
+  }
+}
+
+spec fn RuleList.is_reachable(self, entry: Entry) -> Bool {
+  every folder: Entry {
+    if folder.is_above(entry) { not @closes(folder) }
+  }
+}
+
 // Doesn't look at the folders above the entry.
 pub fn RuleList.last_match(self, entry: Entry) -> Match? {
-  claim if result is some(found) {
-    found.index < @lines.size
-      and @lines[found.index].matches(entry)
-      and @lines[found.index].rule is some(rule)
-      and identical(rule, found.rule)
+  claim match result {
+    some(found) => found.entry == entry and @is_last_match(found)
+    none => every line in @lines { not line.matches(entry) }
   }
 
   for index, line in reverse @lines {
@@ -74,7 +97,20 @@ pub fn RuleList.last_match(self, entry: Entry) -> Match? {
 // The rule that decides the entry's state: the one that excludes the outermost excluded folder
 // above it, or else its own last match.
 pub fn RuleList.decider(self, entry: Entry) -> Match? {
-  for folder in entry.parents() {
+  claim if result is some(found) {
+    @is_last_match(found)
+      and @is_reachable(found.entry)
+      and (found.entry == entry or (found.entry.is_above(entry) and found.rule.effect is :excluded))
+  }
+
+  claim if result is none {
+    @is_reachable(entry) and every line in @lines { not line.matches(entry) }
+  }
+
+  folders = entry.parents()
+  for done, folder in folders {
+    invariant every outer in folders[..done] { not @closes(outer) }
+
     if @last_match(folder) is some(found) and found.rule.effect is :excluded { return found }
   }
 
