@@ -140,7 +140,7 @@ pub fn Case.to_exclude(self) -> List<Text> {
 }
 
 // A line may only go if it's in a request's way, and spells out that path or a folder above it.
-fn Case.may_lose(self, line: Str) -> Bool {
+pub fn Case.may_lose(self, line: Str) -> Bool {
   pattern = line.trim_end().trim_prefix("!").trim_suffix("/")
   if not pattern.has('/') { return false }
 

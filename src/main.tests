@@ -1,7 +1,11 @@
 // These tests run the real main on a simulated machine.
+import random
 import server/scenarios {
   CommandResult, check_all_or_nothing, check_concurrent, read_file, run_command, write_file,
 }
+import shlex
+import ./cases { Case, random_case }
+import ./report_model { expect_true_report }
 
 const old_list = "# Old work\n/archive/\n*.tmp\n"
 const files = "archive/2019/tax.pdf\narchive/2020/tax.pdf\nnotes.txt\n"
@@ -75,6 +79,44 @@ test "input that can't be used is reported" with scenarios {
 
     expect run_command("list files").exit_code == 2
     expect read_file("list") == old_list and read_file("typo") is none
+  })
+}
+
+fn command_line(case: Case) -> Text {
+  var words: List<Text> = ["list", "files"]
+  for (path, state) in case.arguments {
+    words.push(if state is :synced { "--sync" } else { "--exclude" })
+    words.push(path)
+  }
+
+  if case.allow_missing { words.push("--allow-missing") }
+  shlex.join(words)
+}
+
+test "random commands save what was asked, and report what was saved" with scenarios {
+  set_time_limit(120s)
+  seed = each(0..4)
+  with_tool(() => {
+    var rng = random.new(seed)
+    for _ in 0..100 {
+      case = random_case(edit rng) else continue
+      write_file("list", case.list)
+      write_file("files", case.inventory)
+      preview = run_command("{command_line(case)} --dry-run")
+      expect preview.exit_code == 0 and read_file("list") == case.list
+
+      result = run_command(command_line(case))
+      saved = read_file("list") else panic("the list is gone")
+      expect result.exit_code == 0 and result.stderr == ""
+      expect case.excluded_by(saved) == case.to_exclude()
+      expect case.lost_lines(saved) == []
+      expect (saved == case.list) == (case.excluded_by(case.list) == case.to_exclude())
+      expect_true_report(result.stdout, case, saved)
+      expect preview.stdout == result.stdout.replace(
+        "Changed the list",
+        "Would change the list (dry run, nothing is saved)",
+      )
+    }
   })
 }
 

@@ -1,5 +1,8 @@
+import random
+import ./cases { random_case }
 import ./editor
 import ./helpers { goal_of }
+import ./report_model { expect_true_report }
 
 fn report(list: Str, files: Str, wishes: Str) -> Text {
   goal = goal_of(files, wishes)
@@ -40,4 +43,22 @@ test "a folder's count leaves out the files that were already as requested" {
 
 test "a name can't control the terminal" {
   expect not report("", "\u{1B}[2J", "-\u{1B}[2J").contains("\u{1B}")
+}
+
+test "the report of a random edit is true of the list's text" {
+  set_time_limit(120s)
+  var rng = random.new(each(0..10)), reports = ""
+  for _ in 0..1000 {
+    case = random_case(edit rng) else continue
+    goal = case.goal()
+    change = editor.edit_list(case.list, goal)
+    text = describe(change, goal, false)
+    expect_true_report(text, case, change.text)
+    reports.add(text)
+  }
+
+  // The cases reach each kind of line.
+  for word in "needs removed narrowed added already changed) decided hidden default reopened".words() {
+    expect (word, reports.contains(word)) == (word, true)
+  }
 }
