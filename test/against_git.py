@@ -1,5 +1,6 @@
 #!/usr/bin/env python3
-# Edits random lists with the built program, and has git say which real files they exclude.
+# Edits random lists with the built program, and has git say which real files they exclude, and
+# which rule decides.
 import os
 import random
 import shutil
@@ -25,6 +26,14 @@ def is_within(path, top):
     return (path + "/").startswith(top + "/")
 
 
+def expected_reason(path):
+    command = ["git", "-C", "tree", "-c", f"core.excludesFile={Path('list').resolve()}"]
+    command += ["check-ignore", "-z", "--stdin", "--verbose", "--non-matching"]
+    answer = subprocess.run(command, input=path.encode(), stdout=subprocess.PIPE)
+    _, line, rule, _, _ = answer.stdout.decode().split("\0")
+    return f" by line {line}: {rule}\n" if line else "no rule matches it"
+
+
 def try_request(rng, files):
     names = rng.choice(files).split("/")
     path = "/".join(names[: rng.randint(1, len(names))])
@@ -33,8 +42,9 @@ def try_request(rng, files):
     expected = synced_files() | covered if option == "--sync" else synced_files() - covered
 
     old_list = Path("list").read_bytes()
-    subprocess.check_output([os.environ["PROGRAM"], "list", "files", option, path])
+    report = subprocess.check_output([os.environ["PROGRAM"], "list", "files", option, path])
     assert synced_files() == expected, (old_list, option, path)
+    assert expected_reason(path) in report.decode(), (old_list, option, path, report)
 
 
 def main():
