@@ -1,6 +1,6 @@
 import random
 import ./cases { Case, random_case, random_path }
-import ./helpers { goal_of }
+import ./helpers { goal_of, short_lines }
 
 test "the checks refuse an edit that does too little or too much" {
   goal = goal_of("a/b/x a/y c", "+a/b")
@@ -18,6 +18,13 @@ test "an edit that loses a line is refused, though every file's state is right" 
 test "a request that's already satisfied leaves the text as it is" {
   text = "\u{FEFF}# odd\r\n/a/  \n/a/\n[broken"
   expect edit_list(text, goal_of("a/x b", "-a -a/x +b")).text == text
+}
+
+// The planner and the checks each work out what a rule can match, so they could disagree.
+test "no short rule leads to an edit that the checks refuse" {
+  set_time_limit(120s)
+  goal = goal_of("a/a/a a/a/aa a/* aa/a", each("+a", "+a/a", "+a/a/a", "-a/a"))
+  for line in short_lines() { expect edit_list(line, goal) succeeds }
 }
 
 fn expect_the_rules_hold(case: Case, edit rng: random.Rng) {

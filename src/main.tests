@@ -64,6 +64,22 @@ test "one refused request stops them all" with scenarios {
   })
 }
 
+test "each refusal says what's wrong" with scenarios {
+  with_tool(() => {
+    expect run_command("list files -s ../a") == error(1, "../a: the path can't have .. in it")
+    expect run_command("list files --allow-missing -x notes.txt/a")
+      == error(1, "notes.txt is a file in the inventory, and not a folder")
+
+    conflict = run_command("list files -x archive -s archive/2019")
+    expect conflict.exit_code == 1
+    expect conflict.stderr.contains("archive/2019/ can't sync while archive/ is excluded")
+
+    broken = run_command("list files --allow-missing -x 'a\nb'")
+    expect broken.exit_code == 1 and broken.stderr.contains("a path that has a line break")
+    expect read_file("list") == old_list
+  })
+}
+
 test "input that can't be used is reported" with scenarios {
   with_tool(() => {
     write_file("latin1", concat(["a\n", [0xE9]]))
