@@ -86,15 +86,10 @@ fn with_missing(known: Inventory, missing: [Entry]) -> Inventory {
   claim every entry in missing { result.includes(entry) }
 
   listed = known.entries + missing
-  prove every entry in known.entries { leaves_files(known, entry) }
-  prove every entry in listed { leaves_files(known, entry) }
-  inventory = Inventory.of(listed)
-  prove every entry in known.entries { inventory.includes(entry) }
-  prove every entry in inventory.entries {
-    every file in known.entries { entry == file or not entry.is_named_by(file) }
-  }
 
-  inventory
+  // `of` only replaces a file if something is listed inside it, and nothing here is.
+  prove every entry in listed { leaves_files(known, entry) }
+  Inventory.of(listed)
 }
 
 // Whether the entry can be added without turning one of the inventory's files into a folder.

@@ -63,7 +63,6 @@ pub fn Inventory.of(listed: [Entry]) -> Inventory {
     all_folders.has(entry) or not all_folders.has(entry.as_folder())
   }
 
-  prove every entry in entries { all_folders.has(entry) == entry.is_folder() }
   prove every entry in entries {
     every other in entries { other == entry or not other.is_named_by(entry) }
   }
@@ -91,7 +90,6 @@ fn folders_in(listed: [Entry]) -> Set<Entry> {
     invariant every folder in folders { folder.is_folder() and leads_to_any(folder, listed) }
     invariant every folder in folders { has_parents(folders, folder, none) }
     invariant every other in listed[..done] { has_parents(folders, other, none) }
-    invariant every other in listed[..done] { folders.has(other) or not other.is_folder() }
 
     var next: Entry? = if entry.is_folder() { entry } else { entry.parent() }
     while next is some(folder) and folders.add(folder) {

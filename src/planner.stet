@@ -28,8 +28,9 @@ spec fn may_change(line: Line, goal: Goal) -> Bool {
     top = request.entry
     match request.state {
       :excluded => blocks(line, top, :excluded, top)
-      :synced => blocks_sync(line, goal, top)
-        or any folder in top.parents() { blocks(line, folder, :synced, folder) }
+      :synced => blocks_sync(line, goal, top) or any folder: Entry {
+        folder.is_above(top) and blocks(line, folder, :synced, folder)
+      }
     }
   }
 }
@@ -64,9 +65,6 @@ pub fn plan(original: RuleList, goal: Goal) -> RuleList {
     for folder in folders_to_reopen(original, goal, request.entry) {
       invariant list.keeps(staying)
 
-      // A parent's own rule is one that may change.
-      prove goal.requests.has(request) and request.entry.parents().has(folder)
-      prove every line in staying { not blocks(line, folder, :synced, folder) }
       if reopened.add(folder) { reopen(edit list, goal, folder) }
     }
 
@@ -91,6 +89,8 @@ pub fn plan(original: RuleList, goal: Goal) -> RuleList {
 
 // The excluded folders on the way to an entry that nobody asked to sync whole, outermost first.
 pub fn folders_to_reopen(original: RuleList, goal: Goal, entry: Entry) -> List<Entry> {
+  claim every folder in result { folder.is_above(entry) }
+
   found = original.decider(entry) else return []
   entry.parents().filter(folder => found.entry.covers(folder) and not goal.asks(:synced, folder))
 }
@@ -139,8 +139,6 @@ fn sync(edit list: RuleList, original: glob.Gitignore, goal: Goal, top: Entry) {
     if original.last_match(entry.path, entry.is_folder()) is not :ignored { continue }
     if goal.asks(:excluded, entry) { continue }
     while obstacle(list, entry, :synced) is some(found) {
-      invariant only_loses(old list, list, line => blocks_sync(line, goal, top))
-
       if found.rule.is_confined_to(top) {
         list.remove(found.index)
       } else {
@@ -163,11 +161,7 @@ fn admit_future_files(edit list: RuleList, folder: Entry) {
 fn set_state(edit list: RuleList, entry: Entry, state: State) {
   claim only_loses(old list, list, line => blocks(line, entry, state, entry))
 
-  while confined_obstacle(list, entry, state) is some(found) {
-    invariant only_loses(old list, list, line => blocks(line, entry, state, entry))
-
-    list.remove(found.index)
-  }
+  while confined_obstacle(list, entry, state) is some(found) { list.remove(found.index) }
 
   if (list.last_match(entry)?.rule.effect else :synced) != state {
     insert_below(edit list, related_line(list, entry), Rule.exactly(state, entry))
