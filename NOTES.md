@@ -13,9 +13,11 @@
 ## Rules that must always hold
 1. Every path that I ask for ends up as I asked.
 2. Every other file in my inventory syncs, or doesn't, just as it did before.
-3. None of my rules is deleted just because it matches nothing today.
+3. None of my rules is deleted just because it matches nothing today. Nor is one that could match
+   anything but a requested path, what's in it, or one folder above it. The rest keep their order.
 4. If what I ask for is already so, my list isn't touched.
 5. My list is never left half written, and a dry run or a refused request doesn't change it.
+6. The report is true of the saved list: its edits, and the rule that decides each requested path.
 
 ## Other rules
 - If one request is refused, none is carried out. Their order only affects the report.
@@ -24,6 +26,8 @@
 - With `--allow-missing`, a missing path is treated as if it existed. It's a file unless it ends in
   a slash.
 - LIST has to exist, though it may be empty. It, the inventory and the requests have to be UTF-8.
+- An inventory's lines may end in CR LF. So a name that ends in a carriage return, as a Mac's `Icon`
+  does, is only read whole from `find -print0`. The same goes for a name with a newline in it.
 - Comments, blank lines, malformed patterns and line endings are kept. So is the comment above a
   rule that's removed.
 - A new rule that has nothing to override goes below the last rule that names the most folders in

@@ -29,8 +29,9 @@ Build it with `stet build -o tmp/syncedit`, and put that file on your PATH.
       decided by line 2: !/archive/2019/
       reopened its parent archive/
 
-A rule that's in the way is **removed** if it could never match anything outside the request, and
-**narrowed** if it names just a parent that has to be reopened. Otherwise it stays, and a rule that
+A rule that's in the way is **removed** if it could never match anything outside the request. One
+that names just a parent that has to be reopened is **narrowed** to that folder's contents. (It's
+listed as removed if the rule for the contents is on another line.) Any other stays, and a rule that
 overrides it is **inserted** below it.
 
 The exit code is 0 on success, 1 for a refused request, 2 for a bad command line or a file that
@@ -41,14 +42,37 @@ times rules, so hundreds of requests at once against that many files take minute
 
 ## What you can rely on
 
-- **Checked on every run:** each requested path ends up as requested, and every other inventoried
-  file keeps its state. It's proved that no edit is accepted otherwise, as judged by the library's
-  gitignore reader. That an acceptable edit is always found is only tested, on thousands of random
-  cases and against git itself.
-- **Proved:** if all the requests are already satisfied, the list's text stays the same.
-- **Proved:** planning an edit keeps every line that doesn't match a requested path, something
-  inventoried inside one, or a folder above one. So a rule that matches nothing stays.
-- **Proved:** a dry run writes no file, and any other run writes only through one atomic update.
-- **Only tested:** reading the inventory and the requests, finding a path's parents and contents,
-  turning lines into rules and back, keeping their order, where new rules go, the explanations, and
-  that the accepted edit is what's saved, even through a crash or beside another run.
+**Checked on every run.** It's proved that no text is saved unless it meets these three rules, as
+judged by the library's gitignore reader. That such a text is always found is only tested.
+
+- Each requested path ends up as requested, with all that's inventoried inside it. An exclusion wins
+  inside a folder to sync.
+- Every other inventoried file keeps its state.
+- Your lines are still there, in their order and with their repeats. One that matches nothing in the
+  inventory, such as a comment, never goes. A rule may only go if it's in the way and spells out a
+  path within a request, or a reopened parent whose contents another rule then excludes. The
+  function that picks out those rules, and the splitting into lines, are only tested.
+
+**Proved.**
+
+- Every `--sync` and `--exclude` reaches that check, and no other request does. So does every line
+  of the inventory, unless it names nothing, as a blank line or `.` does. The proof starts from the
+  options and bytes that the library reads. Tidying a spelling such as `./a//b` is only tested.
+- The text that's saved is the text that passed the check, against what LIST held at the time. It
+  goes to one atomic update of LIST, which is the only write. A real run can't succeed without it,
+  and a dry run never makes it. The proof stops at the library's update.
+- If all the requests are already satisfied, the list's text stays the same.
+- The planner itself keeps every line, in order and with repeats, except a rule that's in the way
+  today and is confined to a requested path or to one parent. That a "confined" rule can't match
+  anything else is only tested, on some 66,000 short lines.
+- The rule that's found to decide a path is the last match of the outermost excluded folder above
+  it, or else its own last match. Turning lines into rules and back is only tested.
+
+**Only tested.**
+
+- The printed report. On thousands of random cases, replaying its edits has to give the new list,
+  and its deciding rules, line numbers, counts and reopened parents have to match a separate model.
+- That git agrees on which files sync, and on which line decides.
+- That valid requests are accepted, where new rules go, that line endings are kept, and what
+  happens to files that are made later.
+- That the save is all or nothing through a crash, and takes turns with another run.

@@ -125,7 +125,7 @@ fn edit_contents(contents: [u8], goal: Goal) -> Edit {
 fn edit_file(path: Path, goal: Goal) -> Edit {
   var saved: Edit? = none
   io.update(path, found => {
-    // What's saved is exactly the text that was checked, and that the report will describe.
+    // What's saved is exactly the text that was checked against what the file holds now.
     claim if succeeds {
       found is some(contents)
         and saved is some(change)
