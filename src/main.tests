@@ -98,6 +98,25 @@ test "input that can't be used is reported" with scenarios {
   })
 }
 
+test "an inventory that mixes its endings is refused, and not misread" with scenarios {
+  // In each, a file in a/ would start to sync if its name were misread.
+  (listing, message) = each(
+    (
+      "a/x\na/Icon\r\n",
+      "a carriage return could be part of the name or of the line's ending (use find -print0, or "
+        + "end every line alike)",
+    ),
+    ("a/x\0a/private.md\n", "the paths before it end in NUL bytes, so this one has to as well"),
+  )
+  with_tool(() => {
+    list = "/a/\n!Icon?\n!*.md\n"
+    write_file("list", list)
+    expect run_command("list - --sync a/x", input: listing)
+      == error(2, "line 2 of the inventory: {message}")
+    expect read_file("list") == list
+  })
+}
+
 fn command_line(case: Case) -> Text {
   var words: List<Text> = ["list", "files"]
   for (path, state) in case.arguments {
