@@ -28,12 +28,16 @@ pub spec fn Inventory.includes(self, entry: Entry) -> Bool {
 }
 
 // Whether each line of the text is in the inventory, unless it names nothing, as a blank one does.
+// Where a path ends in a bare LF, as `find` writes it, no carriage return may be dropped.
 pub spec fn Inventory.has_every_line(self, text: Str) -> Bool {
   body = text.trim_prefix("\u{FEFF}")
+  lines = body.split('\n').list()
   if body.has('\0') {
     every line in body.split('\0') { @has_line(line) }
+  } else if any ended in lines[..lines.size - 1] { ended != "" and not ended.ends_with("\r") } {
+    every line in lines { @has_line(line) }
   } else {
-    every line in body.lines() { @has_line(line) }
+    every line in lines { @has_line(line.trim_suffix("\r")) }
   }
 }
 

@@ -11,6 +11,23 @@ test "names that end in NUL bytes may have line breaks" {
   expect paths(Inventory.parse("a\nb\0Icon\r\0").entries) == ["Icon\r", "a\nb"]
 }
 
+test "however the paths are ended, each is read as it was meant or the inventory is refused" {
+  ending = each("\n", "\r\n", "\0")
+  name = each("b", "b ", "b\r", "b\r\r", "b\rc", "\u{FEFF}b")
+  last_ending = each(ending, "\n", "\r\n")
+
+  // These two have the same bytes as another name with the first path's ending.
+  if ending == "\n" and last_ending == "\r\n" { return }
+  if ending == "\r\n" and last_ending == "\n" and name.ends_with("\r") { return }
+
+  text = "a{ending}{name}{last_ending}"
+  if last_ending != ending or (ending == "\n" and name.ends_with("\r")) {
+    expect Inventory.parse(text) fails BadLine { .. }
+  } else {
+    expect paths(Inventory.parse(text).entries) == ["a", name]
+  }
+}
+
 test "a bad path is reported with its line" {
   expect Inventory.parse("a\n\n/b\n") fails BadLine { number: 3, problem: :absolute }
 }
