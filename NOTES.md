@@ -26,8 +26,9 @@
 - With `--allow-missing`, a missing path is treated as if it existed. It's a file unless it ends in
   a slash.
 - LIST has to exist, though it may be empty. It, the inventory and the requests have to be UTF-8.
-- An inventory's lines may end in CR LF. So a name that ends in a carriage return, as a Mac's `Icon`
-  does, is only read whole from `find -print0`. The same goes for a name with a newline in it.
+- An inventory's paths all end in LF, in CR LF or in NUL. A mix of LF and CR LF is refused, and so
+  are lines after the last NUL. So a name that ends in a carriage return, as a Mac's `Icon` does,
+  needs `find -print0`. So does a name with a newline in it, which would be read as two.
 - Comments, blank lines, malformed patterns and line endings are kept. So is the comment above a
   rule that's removed.
 - A new rule that has nothing to override goes below the last rule that names the most folders in

@@ -10,8 +10,8 @@ Build it with `stet build -o tmp/syncedit`, and put that file on your PATH.
 
 - **LIST** is edited in place. `--dry-run` only shows what would change.
 - **INVENTORY** lists the files that exist, including the excluded ones, or is `-` for standard
-  input. Run `find . ! -type d` in the synced folder to make one, with `-print0` if you like. To list
-  an empty folder, end it with a slash.
+  input. Run `find . ! -type d -print0` in the synced folder to make one. A path on each line will
+  do too, if no name has a line break. To list an empty folder, end it with a slash.
 - **PATH** is a file, or a folder with all that's in it, relative to the synced folder. It isn't a
   pattern. It has to be in the inventory, unless you pass `--allow-missing`.
 

@@ -14,7 +14,19 @@ pub type Inventory { pub readonly entries: List<Entry> }
     every other in @entries { other == entry or not other.is_named_by(entry) }
   }
 
-pub data BadLine { number: Int, problem: PathProblem }
+pub data BadLine { number: Int, problem: LineProblem }
+
+pub type LineProblem = bad_path(PathProblem) | stray_carriage_return | missing_nul
+
+pub fn LineProblem.message(self) -> Text {
+  match self {
+    :bad_path(problem) => problem.message
+    :stray_carriage_return =>
+      "a carriage return could be part of the name or of the line's ending (use find -print0, or "
+        + "end every line alike)"
+    :missing_nul => "the paths before it end in NUL bytes, so this one has to as well"
+  }
+}
 
 spec fn is_in_order(entries: [Entry]) -> Bool {
   every i in 0..entries.size {
@@ -131,7 +143,7 @@ pub fn Inventory.parse(text: Str) -> Inventory {
   claim if succeeds { result.has_every_line(text) }
 
   body = text.trim_prefix("\u{FEFF}")
-  lines = if body.has('\0') { body.split('\0').list() } else { body.lines() }
+  lines = if body.has('\0') { split_at_nuls(body) } else { split_lines(body) }
   var listed = List<Entry>()
   for index, line in lines {
     invariant every done in lines[..index] {
@@ -140,13 +152,40 @@ pub fn Inventory.parse(text: Str) -> Inventory {
 
     entry = Entry.parse(line) catch problem {
       if problem is :top { continue }  // A blank line, or the "." that `find` begins with.
-      fail BadLine { number: index + 1, problem }
+      fail BadLine { number: index + 1, problem: :bad_path(problem) }
     }
 
     listed.push(entry)
   }
 
   Inventory.of(listed)
+}
+
+// Lines that were added after the last NUL byte would pass for one name.
+fn split_at_nuls(text: Str) -> List<Str> {
+  claim if succeeds { result == text.split('\0').list() }
+
+  paths = text.split('\0').list()
+  if paths.last() is some(rest) and rest.has('\n') and not rest.is_blank() {
+    fail BadLine { number: paths.size, problem: :missing_nul }
+  }
+
+  paths
+}
+
+// A name may end in a carriage return, as a Mac's Icon does. So one is only taken for half of a
+// CR LF if no path ends in a bare LF.
+fn split_lines(text: Str) -> List<Str> {
+  lines = text.split('\n').list()
+  if lines[..lines.size - 1].all(line => line == "" or line.ends_with("\r")) {
+    return lines.map(line => line.trim_suffix("\r"))
+  }
+
+  if lines.find_where(line => line.ends_with("\r")) is some(index) {
+    fail BadLine { number: index + 1, problem: :stray_carriage_return }
+  }
+
+  lines
 }
 
 // The entry itself and all that's inside it, with each folder before its contents.

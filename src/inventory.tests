@@ -1,7 +1,8 @@
 fn paths(entries: [Entry]) -> List<Text> { entries.map(entry => entry.path) }
 
 test "folders are inferred, and repeats and blank lines are dropped" {
-  inventory = Inventory.parse(".\n./z\n./a\n./a/b/c\n\nz\r\nempty/")
+  text = ".\n./z\n./a\n./a/b/c\n\nz\nempty/"
+  inventory = Inventory.parse(text.replace("\n", each("\n", "\r\n")))
   expect paths(inventory.entries) == ["a/", "a/b/", "a/b/c", "empty/", "z"]
   expect Inventory.parse("").entries.is_empty()
   expect paths(Inventory.parse("\u{FEFF}a\n").entries) == ["a"]
@@ -28,8 +29,16 @@ test "however the paths are ended, each is read as it was meant or the inventory
   }
 }
 
+test "an ending that a shell has cut short or added to isn't a mix" {
+  text = each("a\r\nb", "a\r\nb\r", "a\r\nb\r\n\n", "a\0b")
+  expect paths(Inventory.parse(text).entries) == ["a", "b"]
+
+  // This newline reads as one more file, which no request can name or cover.
+  expect paths(Inventory.parse("a\0b\0\n").entries) == ["\n", "a", "b"]
+}
+
 test "a bad path is reported with its line" {
-  expect Inventory.parse("a\n\n/b\n") fails BadLine { number: 3, problem: :absolute }
+  expect Inventory.parse("a\n\n/b\n") fails BadLine { number: 3, problem: :bad_path(:absolute) }
 }
 
 test "a folder's contents are found among names that sort close to it" {

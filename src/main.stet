@@ -59,7 +59,7 @@ fn read_inventory(path: Path?) -> Inventory {
 
   contents = io.reader_or_stdin(path).read_all()
   Inventory.parse(decode(contents, "inventory")) catch inventory.BadLine(line) {
-    fail bad_file("line {line.number} of the inventory: {line.problem.message}")
+    fail bad_file("line {line.number} of the inventory: {line.problem.message()}")
   }
 }
 
