@@ -117,6 +117,19 @@ test "an inventory that mixes its endings is refused, and not misread" with scen
   })
 }
 
+test "a list with a line of UTF-16 is refused" with scenarios {
+  with_tool(() => {
+    list = old_list + "*\0.\0o\0\r\0\n\0"  // As Windows PowerShell's >> adds *.o to it.
+    write_file("list", list)
+    for requests in ["-s notes.txt", "-s archive", "-n -s archive"] {
+      expect run_command("list files {requests}")
+        == error(2, "line 4 of the list has a NUL byte (was it saved as UTF-16?)")
+    }
+
+    expect read_file("list") == list
+  })
+}
+
 fn command_line(case: Case) -> Text {
   var words: List<Text> = ["list", "files"]
   for (path, state) in case.arguments {
