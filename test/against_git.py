@@ -47,6 +47,20 @@ def try_request(rng, files):
     assert expected_reason(path) in report.decode(), (old_list, option, path, report)
 
 
+# Whatever byte a rule has, the program reads it as git does, or refuses a list that isn't text.
+def try_byte(byte, files):
+    for old_list in [b"*%c\n" % byte, b"%c*\n" % byte, b"/a/\n!/a%c/\n" % byte]:
+        Path("list").write_bytes(old_list)
+        expected = synced_files() | {file for file in files if is_within(file, "a")}
+        command = [os.environ["PROGRAM"], "list", "files", "--sync", "a"]
+        exit_code = subprocess.run(command, capture_output=True).returncode
+        if exit_code == 0:
+            assert synced_files() == expected, old_list
+        else:
+            assert Path("list").read_bytes() == old_list
+        assert exit_code == (0 if 0 < byte < 128 else 2), old_list
+
+
 def main():
     if not shutil.which("git"):
         Path(os.environ["SKIP_FILE"]).write_text("git isn't installed")
@@ -66,6 +80,9 @@ def main():
         Path("list").write_text("\n".join(random_rule(rng) for _ in range(rng.randint(1, 10))))
         for _ in range(5):  # Later requests meet the rules that earlier ones added.
             try_request(rng, files)
+
+    for byte in range(256):
+        try_byte(byte, files)
 
 
 main()
