@@ -26,6 +26,7 @@
 - With `--allow-missing`, a missing path is treated as if it existed. It's a file unless it ends in
   a slash.
 - LIST has to exist, though it may be empty. It, the inventory and the requests have to be UTF-8.
+  A list with a NUL byte in it is refused.
 - An inventory's paths all end in LF, in CR LF or in NUL. A mix of LF and CR LF is refused, and so
   are lines after the last NUL. So a name that ends in a carriage return, as a Mac's `Icon` does,
   needs `find -print0`. So does a name with a newline in it, which would be read as two.

@@ -49,6 +49,16 @@ fn decode(contents: [u8], name: Str) -> Str {
   }
 }
 
+// Git ends a rule at a NUL byte and the library doesn't, so such a list has no one meaning.
+fn decode_list(contents: [u8]) -> Str {
+  text = decode(contents, "list")
+  if text.lines().find_where(line => line.has('\0')) is some(index) {
+    fail bad_file("line {index + 1} of the list has a NUL byte (was it saved as UTF-16?)")
+  }
+
+  text
+}
+
 fn read_inventory(path: Path?) -> Inventory {
   claim before io.reader_or_stdin(opened) { identical(opened, path) }
   claim if succeeds {
@@ -118,7 +128,7 @@ spec fn is_checked(change: Edit, contents: [u8], goal: Goal) -> Bool {
 fn edit_contents(contents: [u8], goal: Goal) -> Edit {
   claim if succeeds { is_checked(result, contents, goal) }
 
-  editor.edit_list(decode(contents, "list"), goal)
+  editor.edit_list(decode_list(contents), goal)
 }
 
 // Other runs wait between the read and the save, and a list that needs no change isn't replaced.
