@@ -103,7 +103,7 @@ pub fn Rule.excluding_contents(folder: Entry) -> Rule {
 
 // An exception that cancels this rule inside one folder, as !/docs/**/*.tmp does for *.tmp. It
 // keeps as much of the end of the pattern as still matches `example`, which has to be in the
-// folder.
+// folder and match this rule.
 pub fn Rule.exception_within(self, folder: Entry, example: Entry) -> Rule {
   segments = @segments()
   suffix = if @text.ends_with("/") { "/" } else { "" }
@@ -114,8 +114,8 @@ pub fn Rule.exception_within(self, folder: Entry, example: Entry) -> Rule {
     }
   }
 
-  // A slash that's escaped or in brackets can leave no usable end.
-  Rule.including_everything_in(folder)
+  // The slash after the folder was matched by a slash or a **, and a tail starts at each.
+  panic("some end of a rule matches what the rule does inside a folder")
 }
 
 pub fn Rule.including_everything_in(folder: Entry) -> Rule {

@@ -1,4 +1,4 @@
-import ./helpers { short_entries, short_lines }
+import ./helpers { all_texts, short_entries, short_lines }
 
 fn rule(text: Str) -> Rule { Rule.parse(text) else panic("not a rule") }
 
@@ -31,5 +31,22 @@ test "no short rule that's confined to a path matches anything outside it" {
   expect not confined.is_empty()
   for short in confined {
     expect (short.text, outside.filter(entry => short.matches(entry))) == (short.text, [])
+  }
+}
+
+test "a short rule can be canceled in any folder, even with an escaped or bracketed slash" {
+  set_time_limit(120s)
+  entries = short_entries()
+  lines = short_lines() + all_texts(["a", "/", `\/`, "*", "**", "[a/]", "[!/]", "[/*]"], 5)
+  for short in lines.filter_map(line => Rule.parse(line)) {
+    for example in entries.filter(entry => short.matches(entry)) {
+      for folder in example.parents() {
+        exception = short.exception_within(folder, example)
+        is_right = exception.effect is :synced
+          and exception.matches(example)
+          and exception.is_confined_to(folder)
+        expect (short.text, is_right) == (short.text, true)
+      }
+    }
   }
 }
