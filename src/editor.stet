@@ -50,6 +50,20 @@ pub fn edit_list(text: Str, goal: Goal) -> Edit {
     }
   }
 
+  // Nor does any other folder change, even an empty one, unless it's on the way to a path to sync.
+  claim if succeeds {
+    now = glob.parse_gitignore(result.text)
+    every folder in goal.inventory.entries {
+      if folder.is_folder() and now.ignores(folder.path, true) != was.ignores(folder.path, true) {
+        is_asked(goal, :synced, folder)
+          or is_asked(goal, :excluded, folder)
+          or any request in goal.requests {
+            request.state is :synced and request.entry.path.starts_with(folder.path)
+          }
+      }
+    }
+  }
+
   // The harm: an excluded file is never sent out unless it was asked for.
   claim if succeeds {
     now = glob.parse_gitignore(result.text)

@@ -185,6 +185,10 @@ fn main() -> u8 {
     any cli.read<Options>(_, _, _, _, _) returned given { identical(given, options) }
   }
 
+  // A script can trust the exit code: it's only 0 if the requests were carried out.
+  claim if result == 0 { after cli.read<Options>(_, _, _, _, _) returned _ { run returned _ } }
+  claim if (run failed editor.FailedCheck) { result == 3 }
+
   options = cli.read<Options>("syncedit") catch e { return cli.report(e) }
   output = run(options) catch e {
     failure = match e {
