@@ -68,6 +68,9 @@ pub fn Goal.new(
     every entry in (old known).entries { result.inventory.entries.has(entry) }
   }
 
+  // The harm: a mistyped path can't be reported as excluded while the real one goes on syncing.
+  claim if succeeds and not allow_missing { result.inventory.entries == (old known).entries }
+
   named = wishes.map(((path, state)) => Request { entry: requested_entry(known, path), state })
   missing = named.map(request => request.entry).filter(entry => not known.has(entry))
   if missing.first() is some(entry) and not allow_missing { fail Refusal.not_in_inventory(entry) }
