@@ -1,7 +1,21 @@
+import ./helpers { all_texts }
+
 test "a path has one spelling" {
   expect Entry.parse(each("a/b", "./a/b", "a//b", "a/./b")).path == "a/b"
   expect Entry.parse(each("a/", "./a//", "a/.")).path == "a/"
   expect Entry.parse(" a /..b ").path == " a /..b "
+}
+
+test "however a path is spelled, its names are kept byte for byte" {
+  names = all_texts(["a", "A", ".", " ", `\`, "\r", "é"], 2).filter(name => name is not "." | "..")
+  start = each("", "./", ".//./")
+  separator = each("/", "//", "/./")
+  (end, slash) = each(("", ""), ("/", "/"), ("//", "/"), ("/.", "/"), ("/./", "/"))
+  for outer in names {
+    for inner in names {
+      expect Entry.parse("{start}{outer}{separator}{inner}{end}").path == "{outer}/{inner}{slash}"
+    }
+  }
 }
 
 test "a path has to be inside the synced folder" {

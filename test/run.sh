@@ -22,3 +22,17 @@ before=$(ls -li config/list)
 grep -qF 'The list needs no change.' out
 test "$before" = "$(ls -li config/list)"
 test "$(ls -A config)" = list
+
+# A request that isn't UTF-8 is refused.
+printf 'notes.txt\n' > files
+code=0
+"$PROGRAM" config/list files --allow-missing --exclude "$(printf 'caf\351')" 2> err || code=$?
+test $code = 1
+grep -qF "a requested path isn't UTF-8" err
+test "$before" = "$(ls -li config/list)"
+
+# A report that can't be printed isn't a success, though the list has been saved by then.
+code=0
+"$PROGRAM" config/list files --exclude notes.txt >&- 2> err || code=$?
+test $code = 101
+grep -qxF /notes.txt config/list
