@@ -2,7 +2,16 @@
 
 ## Open questions
 - **Which pattern syntax?** The spec names none. Its two rules of precedence are gitignore's, so
-  the list is read as one gitignore file at the top of the synced folder. Case matters.
+  the list is read as one gitignore file at the top of the synced folder. Case matters, and so does
+  how an accent is encoded. In a pattern such as `/a**/b`, the `**` is read as `*`, as git's manual
+  says, though git 2.39 lets it match slashes.
+- **Should `*.key` keep out a key that's later put in a folder that I synced?** It does, unless the
+  folder's new exception comes below `*.key` and matches the key too. With `*.key` above `/a/**`,
+  syncing `a/b` adds `!/a/b/**`, and later keys there sync. The spec only protects existing files.
+  The alternative is to repeat every earlier exclusion below such an exception.
+- **Is a name with no slash, and nothing inside it, a file?** Taken as yes. So under `build/`,
+  `--sync build` says "already syncs" if `build` is missing and allowed to be, or is an empty folder
+  that plain `find .` listed. The alternative is to refuse where file or folder changes the answer.
 - **Does a request for a folder cover what's in it?** Taken as yes: syncing `docs/` also syncs an
   inventoried `docs/a.tmp` that `*.tmp` excluded. Add `--exclude docs/a.tmp` to keep that one out.
 - **May one run exclude a folder and sync something inside it?** Taken as no: an excluded folder
@@ -37,6 +46,8 @@
 - A reopened folder gets a rule such as `/a/*`, so files that are made there later stay excluded,
   unless one of the user's exceptions further down matches them. If such an exception would sync an
   inventoried file, the rule goes below it.
-- Syncing a folder only overrides the rules that exclude something in it today. So `*.key` still
-  excludes a key that's put there later. An empty folder that starts to sync also overrides a rule
-  such as `*`, which would keep everything out of it.
+- Syncing a folder only overrides the rules that exclude something in it today. Each exception also
+  covers the later files that it matches. An empty folder that's requested and starts to sync also
+  overrides a rule such as `*`, which would keep everything out of it.
+- A save replaces LIST's file, even a read-only one. Its permissions and symbolic links to it are
+  kept, but another hard link keeps the old text.

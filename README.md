@@ -35,10 +35,12 @@ listed as removed if the rule for the contents is on another line.) Any other st
 overrides it is **inserted** below it.
 
 The exit code is 0 on success, 1 for a refused request, 2 for a bad command line or a file that
-can't be read or saved, and 3 if the edit failed the check below, which would be a bug.
+can't be read or saved, and 3 if the edit failed the check below, which would be a bug. If the
+report can't be printed, it's 101, or 141 for a closed pipe, and the list has already been saved.
 
 A million files under 1,000 rules take 1 to 15 seconds, and about 200 MB. The time grows with files
-times rules, so hundreds of requests at once against that many files take minutes.
+times rules, so hundreds of requests at once against that many files take minutes. The rules that a
+run adds count too: syncing 2,000 files, each in its own excluded folder, takes about 25 seconds.
 
 ## What you can rely on
 
@@ -47,20 +49,24 @@ judged by the library's gitignore reader. That such a text is always found is on
 
 - Each requested path ends up as requested, with all that's inventoried inside it. An exclusion wins
   inside a folder to sync.
-- Every other inventoried file keeps its state.
-- Your lines are still there, in their order and with their repeats. One that matches nothing in the
-  inventory, such as a comment, never goes. A rule may only go if it's in the way and spells out a
-  path within a request, or a reopened parent whose contents another rule then excludes. The
-  function that picks out those rules, and the splitting into lines, are only tested.
+- Every other inventoried file keeps its state. So does every other folder, unless it's on the way
+  to a path to sync.
+- Your lines are still there, in their order and with their repeats. One that matches nothing
+  inventoried or requested, such as a comment, never goes. A rule may only go if it goes against a
+  request and spells out a path within it, or a reopened parent whose contents another rule then
+  excludes. The function that picks out those rules, and the splitting into lines, are only tested.
 
 **Proved.**
 
 - Every `--sync` and `--exclude` reaches that check, and no other request does. So does every line
-  of the inventory, unless it names nothing, as a blank line or `.` does. The proof starts from the
-  options and bytes that the library reads. Tidying a spelling such as `./a//b` is only tested.
+  of the inventory, unless it names nothing, as a blank line or `.` does. No carriage return is
+  dropped from an inventory in which a path ends in a bare LF. Without `--allow-missing`, a request
+  has to be in the inventory as it was read. The proof starts from the options and bytes that the
+  library reads. Tidying a spelling such as `./a//b` is only tested, and so is that reading the
+  inventory makes up no path.
 - The text that's saved is the text that passed the check, against what LIST held at the time. It
-  goes to one atomic update of LIST, which is the only write. A real run can't succeed without it,
-  and a dry run never makes it. The proof stops at the library's update.
+  goes to one atomic update of LIST, which is the only write. A real run can't exit with 0 without
+  it, and a dry run never makes it. The proof stops at the library's update.
 - If all the requests are already satisfied, the list's text stays the same.
 - The planner itself keeps every line, in order and with repeats, except a rule that's in the way
   today and is confined to a requested path or to one parent. That a "confined" rule can't match
@@ -72,7 +78,8 @@ judged by the library's gitignore reader. That such a text is always found is on
 
 - The printed report. On thousands of random cases, replaying its edits has to give the new list,
   and its deciding rules, line numbers, counts and reopened parents have to match a separate model.
-- That git agrees on which files sync, and on which line decides.
+- That git agrees on which files sync, and on which line decides. NOTES.md has the one kind of
+  pattern where it's known not to.
 - That valid requests are accepted, where new rules go, that line endings are kept, and what
   happens to files that are made later.
 - That the save is all or nothing through a crash, and takes turns with another run.

@@ -78,6 +78,16 @@ test "a wider rule is canceled inside a folder to sync, with one exception for a
   expect planned("*/[x/]b", "a/xb", "+a") == "*/[x/]b !/a/[x/]b"
 }
 
+test "a later file stays excluded, unless an exception below its rule matches it too" {
+  (list, is_excluded) = each(
+    ("*.key *.tmp", true),
+    ("/a/** *.key", true),
+    ("*.key /a/**", false),  // An open question in NOTES.md.
+  )
+  edited = planned(list, "a/b/x.tmp", "+a/b").replace(" ", "\n")
+  expect glob.parse_gitignore(edited).ignores("a/b/later.key", false) == is_excluded
+}
+
 test "a rule that's only about a folder to sync is removed if it's in the way" {
   expect planned("/a/ /a/*.tmp /a/*.key /a/b", "a/x.tmp a/b/c", "+a") == "/a/*.key"
 }
