@@ -3,8 +3,9 @@
 ## Open questions
 - **Which pattern syntax?** The spec names none. Its two rules of precedence are gitignore's, so
   the list is read as one gitignore file at the top of the synced folder. Case matters, and so does
-  how an accent is encoded. In a pattern such as `/a**/b`, the `**` is read as `*`, as git's manual
-  says, though git 2.39 lets it match slashes.
+  how an accent is encoded. In `/a**/b` and `**\/b`, the `**` is read as `*`, as git's manual has it
+  for stars that aren't between slashes. Git 2.39 lets them match slashes, so there it can disagree
+  on what syncs. The alternative is to refuse a list with such a rule.
 - **Should `*.key` keep out a key that's later put in a folder that I synced?** It does, unless the
   folder's new exception comes below `*.key` and matches the key too. With `*.key` above `/a/**`,
   syncing `a/b` adds `!/a/b/**`, and later keys there sync. The spec only protects existing files.

@@ -78,7 +78,7 @@ judged by the library's gitignore reader. That such a text is always found is on
 
 - The printed report. On thousands of random cases, replaying its edits has to give the new list,
   and its deciding rules, line numbers, counts and reopened parents have to match a separate model.
-- That git agrees on which files sync, and on which line decides. NOTES.md has the one kind of
+- That git agrees on which files sync, and on which line decides. NOTES.md has the two kinds of
   pattern where it's known not to.
 - That valid requests are accepted, where new rules go, that line endings are kept, and what
   happens to files that are made later.
