@@ -63,3 +63,9 @@ test "random lists are edited as the spec says" {
     if random_case(edit rng) is some(case) { expect_the_rules_hold(case, edit rng) }
   }
 }
+
+// The seeds above are fixed, so this is the test that `stet test --for` can take further.
+test "a list from any seed is edited as the spec says" (seed: u64) {
+  var rng = random.new(seed)
+  if random_case(edit rng) is some(case) { expect_the_rules_hold(case, edit rng) }
+}
