@@ -187,8 +187,11 @@ fn main() -> u8 {
   }
 
   // A script can trust the exit code: it's only 0 if the requests were carried out.
-  claim if result == 0 { after cli.read<Options>(_, _, _, _, _) returned _ { run returned _ } }
-  claim if (run failed editor.FailedCheck) { result == 3 }
+  claim if result == 0 {
+    after cli.read<Options>(_, _, _, _, _) returned _ { run returned _ }
+  }
+
+  claim result == 3 or not run failed editor.FailedCheck
 
   options = cli.read<Options>("syncedit") catch e { return cli.report(e) }
   output = run(options) catch e {
