@@ -1,24 +1,7 @@
 # Notes
 
 ## Open questions
-- **Which pattern syntax?** The spec names none. Its two rules of precedence are gitignore's, so
-  the list is read as one gitignore file at the top of the synced folder. Case matters, and so does
-  how an accent is encoded. In `/a**/b` and `**\/b`, the `**` is read as `*`, as git's manual has it
-  for stars that aren't between slashes. Git 2.39 lets them match slashes, so there it can disagree
-  on what syncs. The alternative is to refuse a list with such a rule.
-- **Should `*.key` keep out a key that's later put in a folder that I synced?** It does, unless the
-  folder's new exception comes below `*.key` and matches the key too. With `*.key` above `/a/**`,
-  syncing `a/b` adds `!/a/b/**`, and later keys there sync. The spec only protects existing files.
-  The alternative is to repeat every earlier exclusion below such an exception.
-- **Is a name with no slash, and nothing inside it, a file?** Taken as yes. So under `build/`,
-  `--sync build` says "already syncs" if `build` is missing and allowed to be, or is an empty folder
-  that plain `find .` listed. The alternative is to refuse where file or folder changes the answer.
-- **Does a request for a folder cover what's in it?** Taken as yes: syncing `docs/` also syncs an
-  inventoried `docs/a.tmp` that `*.tmp` excluded. Add `--exclude docs/a.tmp` to keep that one out.
-- **May one run exclude a folder and sync something inside it?** Taken as no: an excluded folder
-  hides everything, so both can't end up as requested. Two runs do it: exclude, and then sync.
-- **Is a folder excluded once all its files are?** Taken as no, since a new file in it could sync.
-  It's excluded when a rule excludes the folder itself, or one above it.
+None.
 
 ## Rules that must always hold
 1. Every path that I ask for ends up as I asked.
@@ -30,6 +13,18 @@
 6. The report is true of the saved list: its edits, and the rule that decides each requested path.
 
 ## Other rules
+- The list is one gitignore file at the top of the synced folder, with the syntax that git's manual
+  gives. Case matters, and so does how an accent is encoded. `/a**/b` and `**\/b` are accepted, and
+  their `**` is read as `*`, since it isn't between slashes. Git 2.39 lets those stars match
+  slashes, so there it can disagree on what syncs.
+- A name with no slash and nothing inside it is a file.
+- A request for a folder covers all that's in it. Syncing `docs/` also syncs an inventoried
+  `docs/a.tmp` that `*.tmp` excluded, unless `--exclude docs/a.tmp` is given too.
+- A folder that's given to `--sync` is wanted whole, and only existing files are protected. So an
+  earlier `*.key` needn't keep out a key that's put there later. README.md has to warn of this.
+- One run can't exclude a folder and sync something inside it. Two runs do it: exclude, then sync.
+- A folder is excluded only by a rule that excludes it or a folder above it. That all its files are
+  excluded isn't enough, since a new one could sync.
 - If one request is refused, none is carried out. Their order only affects the report.
 - `--exclude` wins inside a folder that's given to `--sync`.
 - A path can't be absolute or have `..` in it. A request can't be `.`, or have a newline in it.

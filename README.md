@@ -15,6 +15,12 @@ Build it with `stet build -o tmp/syncedit`, and put that file on your PATH.
 - **PATH** is a file, or a folder with all that's in it, relative to the synced folder. It isn't a
   pattern. It has to be in the inventory, unless you pass `--allow-missing`.
 
+**Warning: syncing a folder syncs the keys and other secrets in it.** `--sync` asks for the whole
+folder, so keys that are already there sync too, even if your list has `*.key`. Nor can you count on
+that rule to keep out a key that's put there later. To keep out a key that exists, give it to
+`--exclude` in the same run. To keep out later ones too, add `*.key` again at the end of the list
+afterward, before anything syncs.
+
 ## Example
 
     $ printf '%s\n' /archive/ '*.tmp' '*.iso' > list

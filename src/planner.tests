@@ -82,10 +82,18 @@ test "a later file stays excluded, unless an exception below its rule matches it
   (list, is_excluded) = each(
     ("*.key *.tmp", true),
     ("/a/** *.key", true),
-    ("*.key /a/**", false),  // An open question in NOTES.md.
+    ("*.key /a/**", false),  // Only existing files are protected.
   )
   edited = planned(list, "a/b/x.tmp", "+a/b").replace(" ", "\n")
   expect glob.parse_gitignore(edited).ignores("a/b/later.key", false) == is_excluded
+}
+
+test "the keys in a folder to sync go with it, unless they're kept out as README.md says" {
+  edited = planned("*.key", "a/old.key a/x", "+a").replace(" ", "\n")
+  key = each("a/old.key", "a/later.key")
+  expect not glob.parse_gitignore(edited).ignores(key, false)
+  expect glob.parse_gitignore("{edited}\n*.key").ignores(key, false)
+  expect planned("*.key", "a/old.key a/x", "+a -a/old.key") == "*.key"
 }
 
 test "a rule that's only about a folder to sync is removed if it's in the way" {
