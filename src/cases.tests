@@ -19,6 +19,7 @@ pub data Case {
   list: Text,                      // the list's file
   paths: List<Text>,               // all that exists, in order, with a slash after each folder
   inventory: Text,                 // the inventory's file
+  missing: List<Text>,             // those of `paths` that the inventory gives no sign of
   wishes: List<Wish>,              // the requests, spelled as `paths` is, with no repeats
   arguments: List<(Text, State)>,  // the requests as they're typed
   allow_missing: Bool,
@@ -80,18 +81,27 @@ pub fn random_case(edit rng: random.Rng) -> Case? {
     }
   }
 
-  // Sometimes the requested files don't exist yet. Then each folder needs its slash, as it may be
-  // empty.
+  // Sometimes paths that the requests spell out don't exist yet. Then each folder needs its slash
+  // in the inventory, as it may be empty.
   allow_missing = rng.below(4) == 0
   existing = if allow_missing {
-    paths.filter(path => path.ends_with("/") or not wishes.any(wish => wish.path == path))
+    paths.filter(path => not is_spelled_out(path, arguments) or rng.below(4) == 0)
   } else {
     listed
   }
 
+  missing = paths.filter(path => not existing.any(other => is_within(other, path)))
   spelled = existing.map(path => pick(edit rng, ["", "./"]) + path)
   inventory = random_file(edit rng, spelled, ["\n", "\r\n", "\0"])
-  Case { lines, list, paths, inventory, wishes, arguments, allow_missing }
+  Case { lines, list, paths, inventory, missing, wishes, arguments, allow_missing }
+}
+
+// Whether the requests alone show the path: a file by its name, and a folder by a slash after that.
+fn is_spelled_out(path: Str, arguments: [(Text, State)]) -> Bool {
+  arguments.any(((typed, _)) => {
+    tidy = typed.trim_prefix("./")
+    if path.ends_with("/") { tidy.starts_with(path) } else { tidy == path }
+  })
 }
 
 // What the program makes of the case.

@@ -58,7 +58,24 @@ test "the report of a random edit is true of the list's text" {
   }
 
   // The cases reach each kind of line.
-  for word in "needs removed narrowed added already changed) decided hidden default reopened".words() {
-    expect (word, reports.contains(word)) == (word, true)
+  words = "needs removed narrowed added already changed) decided hidden default reopened taken"
+  for word in words.words() { expect (word, reports.contains(word)) == (word, true) }
+}
+
+test "however two requests overlap, just the missing files are said to be guessed" {
+  files = each("z", "a", "a/", "a/b", "a/b/", "a/b/c", "a/bb ab")
+  spellings = ["a", "./a", "a/", "a/.", "a/b", "a//b", "a/b/", "ab"]
+  (first, second) = (each(spellings), each(spellings))
+  goal = goal_of(files, "+{first} +{second}", allow_missing: true) catch :not_a_folder(_) { return }
+  lines = describe(editor.edit_list("", goal), goal, false).lines().map(line => copy line)
+
+  // A name is a guess unless it's listed, or something has a slash after it.
+  typed = [first, second].map(path => path.trim_prefix("./").replace("//", "/"))
+  for name in ["a", "a/b", "ab"] {
+    is_guess = typed.has(name)
+      and not files.words().has(name)
+      and not "{files} {typed.join(" ")}".words().any(path => path.starts_with("{name}/"))
+    note = "  taken as a file; if it's a folder, ask for {name}/ instead"
+    expect (name, lines.count(line => line == note)) == (name, if is_guess { 1 } else { 0 })
   }
 }

@@ -54,6 +54,10 @@ fn explanation(case: Case, wish: Wish, changed: [Text], lines: [Str]) -> Text {
     }
   }
 
+  if is_file(wish.path) and case.missing.has(wish.path) {
+    text.add("\n  taken as a file; if it's a folder, ask for {wish.path}/ instead")
+  }
+
   text
 }
 
