@@ -11,6 +11,8 @@ None.
 4. If what I ask for is already so, my list isn't touched.
 5. My list is never left half written, and a dry run or a refused request doesn't change it.
 6. The report is true of the saved list: its edits, and the rule that decides each requested path.
+7. Whenever the program had to guess that a path I asked for is a file, because the inventory
+   doesn't have it, the report tells me so, and it says that of no other path.
 
 ## Other rules
 - The list is one gitignore file at the top of the synced folder, with the syntax that git's manual
@@ -29,7 +31,8 @@ None.
 - `--exclude` wins inside a folder that's given to `--sync`.
 - A path can't be absolute or have `..` in it. A request can't be `.`, or have a newline in it.
 - With `--allow-missing`, a missing path is treated as if it existed. It's a file unless it ends in
-  a slash.
+  a slash, or another request shows that it's a folder. The line that says it was taken as a file
+  comes last in its part of the report, even if a folder would have fared the same.
 - LIST has to exist, though it may be empty. It, the inventory and the requests have to be UTF-8.
   A list with a NUL byte in it is refused.
 - An inventory's paths all end in LF, in CR LF or in NUL. A mix of LF and CR LF is refused, and so

@@ -3,8 +3,9 @@ import ./entry { Entry, PathProblem }
 import ./inventory { Inventory }
 import ./rule { State }
 
-// A request for a folder covers all that's inside it.
-pub data Request { entry: Entry, state: State }
+// A request for a folder covers all that's inside it. It `is_missing` if the user's inventory
+// doesn't have the entry.
+pub data Request { entry: Entry, state: State, is_missing: Bool }
 
 // Every requested entry is in the inventory, and nothing to sync is covered by something to
 // exclude.
@@ -71,8 +72,8 @@ pub fn Goal.new(
   // The harm: a mistyped path can't be reported as excluded while the real one goes on syncing.
   claim if succeeds and not allow_missing { result.inventory.entries == (old known).entries }
 
-  named = wishes.map(((path, state)) => Request { entry: requested_entry(known, path), state })
-  missing = named.map(request => request.entry).filter(entry => not known.has(entry))
+  named = wishes.map(((path, state)) => request_for(known, path, state))
+  missing = named.filter(request => request.is_missing).map(request => request.entry)
   if missing.first() is some(entry) and not allow_missing { fail Refusal.not_in_inventory(entry) }
   inventory = if missing.is_empty() { known } else { with_missing(known, missing) }
 
@@ -104,12 +105,13 @@ spec fn leaves_files(inventory: Inventory, entry: Entry) -> Bool {
   }
 }
 
-fn requested_entry(inventory: Inventory, path: Str) -> Entry {
+fn request_for(inventory: Inventory, path: Str, state: State) -> Request {
   claim if succeeds {
-    Entry.parse(path) returns named and result.is_named_by(named)
+    result.state == state and Entry.parse(path) returns named and result.entry.is_named_by(named)
   }
 
-  claim if succeeds { leaves_files(inventory, result) }
+  claim if succeeds { leaves_files(inventory, result.entry) }
+  claim if succeeds { result.is_missing == not inventory.entries.has(result.entry) }
 
   if path.has('\n') { fail Refusal.has_line_break(path) }
   entry = Entry.parse(path) catch problem { fail Refusal.bad_path(path, problem) }
@@ -119,7 +121,8 @@ fn requested_entry(inventory: Inventory, path: Str) -> Entry {
     }
   }
 
-  inventory.resolve(entry)
+  resolved = inventory.resolve(entry)
+  Request { entry: resolved, state, is_missing: not inventory.has(resolved) }
 }
 
 fn refuse_conflicts(requests: [Request]) {

@@ -69,6 +69,10 @@ fn explain(change: Edit, goal: Goal, request: Request) -> List<Text> {
     }
   }
 
+  if request.is_missing and not top.is_folder() {
+    lines.push("  taken as a file; if it's a folder, ask for {top.path}/ instead")
+  }
+
   lines
 }
 
