@@ -79,11 +79,15 @@ judged by the library's gitignore reader. That such a text is always found is on
   anything else is only tested, on some 66,000 short lines.
 - The rule that's found to decide a path is the last match of the outermost excluded folder above
   it, or else its own last match. Turning lines into rules and back is only tested.
+- A request's explanation ends with the "taken as a file" line if it's taken as a file and isn't in
+  the inventory as it was read, and no other has such a line. Which missing paths are taken as
+  folders, and joining the explanations into the printed report, are only tested.
 
 **Only tested.**
 
 - The printed report. On thousands of random cases, replaying its edits has to give the new list,
-  and its deciding rules, line numbers, counts and reopened parents have to match a separate model.
+  and its deciding rules, line numbers, counts, reopened parents and guesses have to match a
+  separate model.
 - That git agrees on which files sync, and on which line decides. NOTES.md has the two kinds of
   pattern where it's known not to.
 - That valid requests are accepted, where new rules go, that line endings are kept, and what

@@ -36,6 +36,11 @@ pub spec fn Request.is_for(self, wish: (Text, State)) -> Bool {
   @state == state and Entry.parse(path) returns named and @entry.is_named_by(named)
 }
 
+// Whether the requests that are marked as missing are just those that `known` doesn't have.
+pub spec fn Goal.knows_what_is_missing_from(self, known: Inventory) -> Bool {
+  every request in @requests { request.is_missing == not known.entries.has(request.entry) }
+}
+
 pub type Refusal =
   | bad_path(Text, PathProblem)
   | has_line_break(Text)
@@ -72,13 +77,27 @@ pub fn Goal.new(
   // The harm: a mistyped path can't be reported as excluded while the real one goes on syncing.
   claim if succeeds and not allow_missing { result.inventory.entries == (old known).entries }
 
+  claim if succeeds { result.knows_what_is_missing_from(old known) }
+
   named = wishes.map(((path, state)) => request_for(known, path, state))
   missing = named.filter(request => request.is_missing).map(request => request.entry)
   if missing.first() is some(entry) and not allow_missing { fail Refusal.not_in_inventory(entry) }
+  prove every request in named {
+    if request.is_missing {
+      not known.includes(request.entry)
+    } else {
+      known.entries.has(request.entry)
+    }
+  }
+
   inventory = if missing.is_empty() { known } else { with_missing(known, missing) }
 
   // A missing path has become a folder if another one is inside it.
   resolved = named.map(request => Request { ..request, entry: inventory.resolve(request.entry) })
+  prove every request in resolved {
+    request.is_missing == not (old known).entries.has(request.entry)
+  }
+
   requests = Set.of(resolved).into_list()
   refuse_conflicts(requests)
   Goal { inventory, requests }
@@ -112,6 +131,7 @@ fn request_for(inventory: Inventory, path: Str, state: State) -> Request {
 
   claim if succeeds { leaves_files(inventory, result.entry) }
   claim if succeeds { result.is_missing == not inventory.entries.has(result.entry) }
+  claim if succeeds and result.is_missing { not inventory.includes(result.entry) }
 
   if path.has('\n') { fail Refusal.has_line_break(path) }
   entry = Entry.parse(path) catch problem { fail Refusal.bad_path(path, problem) }

@@ -106,12 +106,14 @@ fn read_goal(options: Options) -> Goal {
     options.requests() returns wishes and result.asks_exactly(wishes)
   }
 
-  // All of the inventory is there, and only --allow-missing adds to it.
+  // All of the inventory is there, and only --allow-missing adds to it. The requests that it
+  // adds are marked, for the report.
   claim if succeeds {
     any read_inventory(path) returned known {
       identical(path, options.inventory.path())
         and every entry in known.entries { result.inventory.entries.has(entry) }
         and (options.allow_missing or result.inventory.entries == known.entries)
+        and result.knows_what_is_missing_from(known)
     }
   }
 

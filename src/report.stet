@@ -52,6 +52,16 @@ fn line_edits(before: RuleList, after: RuleList) -> List<Text> {
 fn rule_text(line: Line) -> Text { line.rule?.text else panic("only rules are edited") }
 
 fn explain(change: Edit, goal: Goal, request: Request) -> List<Text> {
+  // A guess never goes unsaid, and nothing else is called one. The first line begins with the path.
+  spec is_guess = request.is_missing and not request.entry.path.ends_with("/")
+  claim if is_guess {
+    result.last() == "  taken as a file; if it's a folder, ask for {request.entry.path}/ instead"
+  }
+
+  claim every i in 1..result.size {
+    if result[i].starts_with("  taken as") { is_guess and i == result.size - 1 }
+  }
+
   top = request.entry
   changed = change.changed.filter(
     entry => top.covers(entry) and goal.requested_state(entry) == request.state
