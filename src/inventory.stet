@@ -194,14 +194,18 @@ pub fn Inventory.covered_by(self, top: Entry) -> [Entry] {
     result.has(entry) == (@entries.has(entry) and top.covers(entry))
   }
 
+  // Nothing that's covered sorts before `top`.
   prove every entry in @entries {
     if top.covers(entry) { not (entry.path < top.path) }
   } by {
     less_past(entry.path, top.path, top.path.size)
   }
 
+  // So the first search skips none of it.
   prove @entries.is_partitioned(entry => entry.path < top.path)
   rest = @entries[@entries.partition_point(entry => entry.path < top.path)..]
+
+  // What's covered comes first in the rest, so the second search finds its end.
   prove every i in 0..rest.size {
     every j in 0..i {
       if top.covers(rest[i]) { top.covers(rest[j]) }

@@ -109,6 +109,7 @@ pub fn RuleList.decider(self, entry: Entry) -> Match? {
 
   folders = entry.parents()
   for done, folder in folders {
+    // The first excluded folder that's met is the outermost.
     invariant every outer in folders[..done] { not @closes(outer) }
 
     if @last_match(folder) is some(found) and found.rule.effect is :excluded { return found }
