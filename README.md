@@ -15,6 +15,18 @@ Build it with `stet build -o tmp/syncedit`, and put that file on your PATH.
 - **PATH** is a file, or a folder with all that's in it, relative to the synced folder. It isn't a
   pattern. It has to be in the inventory, unless you pass `--allow-missing`.
 
+**A missing path is a file unless it ends in a slash,** or another request lies inside it. The
+`find` above leaves out empty folders, so ask for one as `--sync site/build/ --allow-missing`.
+Whenever a missing path is taken as a file, its part of the report ends by saying so:
+
+    site/build already syncs
+      no rule matches it, so it syncs by default
+      taken as a file; if it's a folder, ask for site/build/ instead
+
+There's one limit: an empty folder that the inventory lists with no slash, as plain `find .` does,
+is taken as a file without notice. Asking for it with a slash is then refused, so add the slash in
+the inventory.
+
 **Warning: syncing a folder syncs the keys and other secrets in it.** `--sync` asks for the whole
 folder, so keys that are already there sync too, even if your list has `*.key`. Nor can you count on
 that rule to keep out a key that's put there later. To keep out a key that exists, give it to

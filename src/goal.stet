@@ -53,7 +53,8 @@ pub fn Refusal.message(self) -> Text {
     :bad_path(path, problem) => "{path}: {problem.message}"
     :has_line_break(path) => "{path}: a rule can't name a path that has a line break"
     :not_in_inventory(entry) =>
-      "{entry.path} isn't in the inventory (if it doesn't exist yet, pass --allow-missing)"
+      "{entry.path} isn't in the inventory (if it's an empty folder or doesn't exist yet, pass "
+        + "--allow-missing, and end a folder with a slash)"
     :not_a_folder(file) => "{file.path} is a file in the inventory, and not a folder"
     :conflict(synced, excluded) if synced == excluded =>
       "{synced.path} can't both sync and be excluded"

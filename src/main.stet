@@ -12,13 +12,14 @@ import ./rule { State }
 
 // Edits LIST, a file of gitignore patterns, so that the chosen paths start or stop syncing, and
 // every other file in INVENTORY stays as it is. INVENTORY has a path on each line, or is - for
-// standard input.
+// standard input. A PATH that isn't in INVENTORY is taken as a file unless it ends in a slash, or
+// another PATH is inside it.
 data Options {
   list: cli.File,
   inventory: cli.FileOrDash,
   wishes: List<Wish>,
   dry_run: Bool,        // show the edit, but don't save it
-  allow_missing: Bool,  // accept a PATH that isn't in the inventory
+  allow_missing: Bool,  // accept a PATH that isn't in the inventory (end a folder with a slash)
 } where not wishes.is_empty(), "give at least one --sync or --exclude"
 
 type Wish =

@@ -10,6 +10,9 @@ import ./report_model { expect_true_report }
 const old_list = "# Old work\n/archive/\n*.tmp\n"
 const files = "archive/2019/tax.pdf\narchive/2020/tax.pdf\nnotes.txt\n"
 
+const not_listed = "isn't in the inventory (if it's an empty folder or doesn't exist yet, pass "
+  + "--allow-missing, and end a folder with a slash)"
+
 fn with_tool(scene: fn()) {
   scenarios.run(main, autostart: false, files: [("list", old_list), ("files", files)], scene)
 }
@@ -59,6 +62,8 @@ test "a missing path is said to be taken as a file, and a slash makes it a folde
     list = "# junk\n*.tmp\nbuild/\n"
     write_file("list", list)
     write_file("files", "site/index.html\n")
+    expect run_command("list files --sync site/build") == error(1, "site/build {not_listed}")
+
     as_file = """
       The list needs no change.
 
@@ -169,10 +174,16 @@ test "a path that's in the inventory is no guess, even with --allow-missing" wit
   })
 }
 
+test "the help says how a missing path is taken" with scenarios {
+  with_tool(() => {
+    help = run_command("--help").stdout.replace("\n", " ")
+    expect help.contains("isn't in INVENTORY is taken as a file unless it ends in a slash")
+  })
+}
+
 test "one refused request stops them all" with scenarios {
   with_tool(() => {
-    expect run_command("list files -s archive -x note.txt")
-      == error(1, "note.txt isn't in the inventory (if it doesn't exist yet, pass --allow-missing)")
+    expect run_command("list files -s archive -x note.txt") == error(1, "note.txt {not_listed}")
     expect run_command("list files -s archive -x archive")
       == error(1, "archive/ can't both sync and be excluded")
     expect read_file("list") == old_list

@@ -36,3 +36,11 @@ code=0
 "$PROGRAM" config/list files --exclude notes.txt >&- 2> err || code=$?
 test $code = 101
 grep -qxF /notes.txt config/list
+
+# An empty folder is missing from the README's find, so a guess is noted. Plain find lists it as it
+# would a file, which is the limit that README.md gives.
+mkdir tree/empty
+(cd tree && find . ! -type d -print0) | "$PROGRAM" config/list - -s empty --allow-missing > out
+test "$(tail -n 1 out)" = "  taken as a file; if it's a folder, ask for empty/ instead"
+(cd tree && find .) | "$PROGRAM" config/list - -s empty --allow-missing > out
+test "$(tail -n 1 out)" = "  no rule matches it, so it syncs by default"
