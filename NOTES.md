@@ -13,6 +13,10 @@ None.
 6. The report is true of the saved list: its edits, and the rule that decides each requested path.
 7. Whenever the program had to guess that a path I asked for is a file, because the inventory
    doesn't have it, the report tells me so, and it says that of no other path.
+8. Restoring a folder never lets a file in it sync that my ordinary rules exclude, whether it exists
+   now or is made later, unless that comes of another request inside the folder.
+9. Every other inventoried file in a restored folder syncs, unless I exclude it in that run. So do
+   the later ones, once restoring has edited the list.
 
 ## Other rules
 - The list is one gitignore file at the top of the synced folder, with the syntax that git's manual
@@ -20,7 +24,7 @@ None.
   their `**` is read as `*`, since it isn't between slashes. Git 2.39 lets those stars match
   slashes, so there it can disagree on what syncs.
 - A name with no slash and nothing inside it is a file.
-- A request for a folder covers all that's in it. Syncing `docs/` also syncs an inventoried
+- Syncing or excluding a folder covers all that's in it. Syncing `docs/` also syncs an inventoried
   `docs/a.tmp` that `*.tmp` excluded, unless `--exclude docs/a.tmp` is given too.
 - A folder that's given to `--sync` is wanted whole, and only existing files are protected. So an
   earlier `*.key` needn't keep out a key that's put there later. README.md has to warn of this.
@@ -31,8 +35,9 @@ None.
 - `--exclude` wins inside a folder that's given to `--sync`.
 - A path can't be absolute or have `..` in it. A request can't be `.`, or have a newline in it.
 - With `--allow-missing`, a missing path is treated as if it existed. It's a file unless it ends in
-  a slash, or another request shows that it's a folder. The line that says it was taken as a file
-  comes last in its part of the report, even if a folder would have fared the same.
+  a slash, is given to `--restore`, or another request shows that it's a folder. The line that says
+  it was taken as a file comes last in its part of the report, even if a folder would have fared the
+  same.
 - LIST has to exist, though it may be empty. It, the inventory and the requests have to be UTF-8.
   A list with a NUL byte in it is refused.
 - An inventory's paths all end in LF, in CR LF or in NUL. A mix of LF and CR LF is refused, and so
@@ -48,5 +53,15 @@ None.
 - Syncing a folder only overrides the rules that exclude something in it today. Each exception also
   covers the later files that it matches. An empty folder that's requested and starts to sync also
   overrides a rule such as `*`, which would keep everything out of it.
+- A restore edits the list only if it would, by itself, start to sync the folder or something
+  inventoried in it that the run doesn't exclude.
+- A restore removes each blanket rule that's only about its folder, unless the folder is empty, so
+  that the rule matches nothing today. One override, `!/a/b/**`, goes below the last blanket rule
+  that stays, and serves for all of them. A restore inside another shares the outer one's if it can.
+- An ordinary rule may take several lines to repeat. For `a/b`, `**/b/x` becomes `/a/b/**/b/x` and
+  `/a/b/x`.
+- Inside two restored folders, the inner one says which rules are ordinary. So `**/a/*`, which is a
+  blanket rule of `a`, still applies in `a/b` if both are restored.
+- A request inside a restored folder doesn't list as reopened the parents that restoring syncs.
 - A save replaces LIST's file, even a read-only one. Its permissions and symbolic links to it are
   kept, but another hard link keeps the old text.
