@@ -78,10 +78,10 @@ fn Rule.segments(self) -> List<Str> {
 // /a/** and * do for a.
 pub fn Rule.matches_all_in(self, folder: Entry) -> Bool {
   segments = @segments()
-  last = segments[segments.size - 1]
-  is_only_stars = not last.is_empty() and last.bytes.all(byte => byte == '*')
-  is_only_stars and @matches(Entry { path: folder.path + "any" })
+  is_only_stars(segments[segments.size - 1]) and @matches(Entry { path: folder.path + "any" })
 }
+
+fn is_only_stars(name: Str) -> Bool { not name.is_empty() and name.bytes.all(byte => byte == '*') }
 
 // How many of the folders in the entry's path the rule spells out.
 pub fn Rule.shared_folders(self, entry: Entry) -> Int {
@@ -116,6 +116,59 @@ pub fn Rule.exception_within(self, folder: Entry, example: Entry) -> Rule {
 
   // The slash after the folder was matched by a slash or a **, and a tail starts at each.
   panic("some end of a rule matches what the rule does inside a folder")
+}
+
+// The rules that do just what this one does inside the folder, and nothing outside it. For a/b,
+// that's /a/b/**/*.key for *.key, none for /c/*.key, and both /a/b/**/b/x and /a/b/x for **/b/x.
+pub fn Rule.repeated_within(self, folder: Entry) -> List<Rule> {
+  names = @name_patterns()
+  if names.has("") { return [] }  // No path has an empty name.
+
+  // Each start is a place in the pattern that the folder's path can lead to.
+  var starts = List<Int>()
+  for start, name in names {
+    if spans_folders(name) {
+      // These stars can match all that an earlier start would have before them.
+      if spells(names[..start + 1], folder.path + "any") { starts = [start] }
+    } else if start > 0 and not spans_folders(names[start - 1]) {
+      if spells(names[..start], folder.bare_path()) { starts.push(start) }
+    }
+  }
+
+  suffix = if @text.ends_with("/") { "/" } else { "" }
+  starts.map(start => {
+    Rule.starting_at(@effect, folder, names[start..].join("/") + suffix)
+      else panic("a valid pattern's names are valid")
+  })
+}
+
+// Like `segments`, but a slash between brackets doesn't end a name, and an escaped one leaves no
+// backslash behind. Cutting at either makes a malformed pattern, which is how they're found.
+fn Rule.name_patterns(self) -> List<Text> {
+  var names = List<Text>(), name = ""
+  for segment in @segments() {
+    name.add(segment)
+    if is_well_formed(name) {
+      names.push(replace(edit name, ""))
+    } else if is_well_formed(name.trim_suffix("\\")) {
+      names.push(replace(edit name, "").trim_suffix("\\"))
+    } else {
+      name.push('/')
+    }
+  }
+
+  names
+}
+
+fn is_well_formed(name: Str) -> Bool { glob.GitPattern.parse("any{name}") is not none }
+
+fn spans_folders(name: Str) -> Bool { name.size > 1 and is_only_stars(name) }
+
+// Whether the names' patterns match the whole path.
+fn spells(names: [Text], path: Str) -> Bool {
+  pattern =
+    glob.GitPattern.parse("/{names.join("/")}") else panic("a valid pattern's names are valid")
+  pattern.matches(path, true)
 }
 
 pub fn Rule.including_everything_in(folder: Entry) -> Rule {

@@ -50,3 +50,39 @@ test "a short rule can be canceled in any folder, even with an escaped or bracke
     }
   }
 }
+
+fn repeats(text: Str, folder: Str) -> Text {
+  rule(text).repeated_within(Entry.parse(folder)).map(repeat => repeat.text).join(" ")
+}
+
+test "a rule is repeated in a folder with what's left of its pattern" {
+  expect repeats(each("*.key", "**/*.key", "/a/**/*.key", "/**/a/**/*.key"), "a/b/")
+    == "/a/b/**/*.key"
+  expect repeats(each("a/b/x", "/*/b/x", "/?/[b/]/x", `/a\/b\/x`), "a/b/") == "/a/b/x"
+  expect repeats("!out/", "a/b/") == "!/a/b/**/out/"
+  expect repeats("**/b/x", "a/b/") == "/a/b/**/b/x /a/b/x"
+  expect repeats("x", "[a]*/") == `/\[a]\*/**/x`
+}
+
+test "a rule that can't match in a folder isn't repeated there" {
+  expect repeats(each("/c/*.key", "/a/", "/a/*", "/a/b/", "/a/bb/x", "/a/b//x"), "a/b/") == ""
+}
+
+test "a short rule's repeats match just what it does in the folder, and nothing outside" {
+  set_time_limit(120s)
+  folder = Entry.parse(each("a/", "a/a/", "*/", "a /aa/"))
+  entries = short_entries() + ["a/a/a/a", "a/a/a/a/", "a/a/aa/a/a"].map(path => Entry { path })
+  lines = short_lines()
+    + all_texts(["a", "/", `\/`, "*", "**", "[a/]", "[!/]", `[\/*]`], 5)
+    + all_texts(["a/", "*/", "**/", "aa/"], 6).map(line => line.trim_suffix("/"))
+  for short in lines.filter_map(line => Rule.parse(line)) {
+    repeated = short.repeated_within(folder)
+    wrong = entries.filter(entry => {
+      is_inside = folder.covers(entry) and entry != folder
+      repeated.any(repeat => repeat.matches(entry)) != (is_inside and short.matches(entry))
+    })
+
+    expect (short.text, wrong) == (short.text, [])
+    expect repeated.all(repeat => repeat.effect == short.effect and repeat.is_confined_to(folder))
+  }
+}
