@@ -99,7 +99,9 @@ fn spelled_path(line: Str) -> Entry? {
   Entry { path }
 }
 
-fn excludes_contents(line: Str, folder: Entry) -> Bool {
+// Whether the line is a blanket rule of the folder: an exclusion that ends in a name of only stars,
+// and matches all that's directly in it.
+pub fn excludes_contents(line: Str, folder: Entry) -> Bool {
   before_stars = line.trim_end_chars(" ").trim_end_chars("*")
   (before_stars.is_empty() or before_stars.ends_with("/"))
     and verdict(read_alone(line), Entry { path: folder.path + "any" }) is :ignored

@@ -1,0 +1,29 @@
+// What a list says of the paths in a folder that's restored.
+//
+// This reads the list's text with the library's gitignore reader, and shares no code with Rule or
+// RuleList, so that the editor can check the planner against it.
+import glob
+import ./entry { Entry }
+import ./kept_lines { excludes_contents, lines_of }
+
+// A list without one folder's blanket rules, such as /a/*, /a/** and * for a.
+pub type OrdinaryRules { folder: Entry, rules: glob.Gitignore }
+
+pub fn OrdinaryRules.new(list: Str, folder: Entry) -> OrdinaryRules {
+  lines = lines_of(list).filter(line => not excludes_contents(line, folder))
+
+  // The line breaks stop the reader from dropping a byte order mark or a carriage return of a
+  // line's own.
+  OrdinaryRules { folder, rules: glob.parse_gitignore("\n{lines.join("\r\n")}\r\n") }
+}
+
+// The folder and its parents count as open, whatever the rules say of them.
+pub fn OrdinaryRules.excludes(self, entry: Entry) -> Bool {
+  entry.parents().any(parent => @closes(parent)) or @closes(entry)
+}
+
+fn OrdinaryRules.closes(self, step: Entry) -> Bool {
+  @folder.covers(step)
+    and step != @folder
+    and @rules.last_match(step.path, step.is_folder()) is :ignored
+}
