@@ -4,24 +4,23 @@
 // a path that's lost on its way into the goal.
 import glob
 import random
-import ./goal { Goal }
+import ./goal { Aim, Goal }
 import ./inventory { Inventory }
-import ./rule { State }
 
 // There are few names, so that rules, files and requests often overlap.
 const names = "a,a,b,b,c,x.o,y.o,*,[a] "
 const patterns = `a,a,b,b,c,x.o,*,*,**,*.o,?,[ab],[!a]*,\*,gone`
 
-pub data Wish { path: Text, state: State }
+pub data Wish { path: Text, aim: Aim }
 
 pub data Case {
-  lines: List<Text>,               // the list's lines, without their endings
-  list: Text,                      // the list's file
-  paths: List<Text>,               // all that exists, in order, with a slash after each folder
-  inventory: Text,                 // the inventory's file
-  missing: List<Text>,             // those of `paths` that the inventory gives no sign of
-  wishes: List<Wish>,              // the requests, spelled as `paths` is, with no repeats
-  arguments: List<(Text, State)>,  // the requests as they're typed
+  lines: List<Text>,             // the list's lines, without their endings
+  list: Text,                    // the list's file
+  paths: List<Text>,             // all that exists, in order, with a slash after each folder
+  inventory: Text,               // the inventory's file
+  missing: List<Text>,           // those of `paths` that the inventory gives no sign of
+  wishes: List<Wish>,            // the requests, spelled as `paths` is, with no repeats
+  arguments: List<(Text, Aim)>,  // the requests as they're typed
   allow_missing: Bool,
 }
 
@@ -67,18 +66,16 @@ pub fn random_case(edit rng: random.Rng) -> Case? {
   known = Set.of(listed + listed.flat_map(path => folders_above(path)))
   paths = known.keys().filter(path => not known.has("{path}/")).sorted()
 
-  var wishes = List<Wish>(), arguments = List<(Text, State)>()
+  var wishes = List<Wish>(), arguments = List<(Text, Aim)>()
   for _ in 0..=rng.below(4) {
     path = paths[rng.below(paths.size)]
-    state: State = if rng.below(3) == 0 { :excluded } else { :synced }
-    wishes.push_unique(Wish { path, state })
-    arguments.push((pick(edit rng, [path, path.trim_suffix("/"), "./{path}"]), state))
+    aim: Aim = if rng.below(3) == 0 { :excluded } else { :synced }
+    wishes.push_unique(Wish { path, aim })
+    arguments.push((pick(edit rng, [path, path.trim_suffix("/"), "./{path}"]), aim))
   }
 
-  for outer in wishes.filter(wish => wish.state is :excluded) {
-    if wishes.any(wish => wish.state is :synced and is_within(wish.path, outer.path)) {
-      return none
-    }
+  for outer in wishes.filter(wish => wish.aim is :excluded) {
+    if wishes.any(wish => wish.aim is :synced and is_within(wish.path, outer.path)) { return none }
   }
 
   // Sometimes paths that the requests spell out don't exist yet. Then each folder needs its slash
@@ -97,7 +94,7 @@ pub fn random_case(edit rng: random.Rng) -> Case? {
 }
 
 // Whether the requests alone show the path: a file by its name, and a folder by a slash after that.
-fn is_spelled_out(path: Str, arguments: [(Text, State)]) -> Bool {
+fn is_spelled_out(path: Str, arguments: [(Text, Aim)]) -> Bool {
   arguments.any(((typed, _)) => {
     tidy = typed.trim_prefix("./")
     if path.ends_with("/") { tidy.starts_with(path) } else { tidy == path }
@@ -127,12 +124,12 @@ pub fn verdict(line: Str, path: Str) -> glob.IgnoreMatch {
 }
 
 // The deepest request at or above a path says what it should be.
-pub fn Case.wish_for(self, path: Str) -> State? {
-  @wishes.filter(wish => is_within(path, wish.path)).max_by(wish => wish.path.size)?.state
+pub fn Case.wish_for(self, path: Str) -> Aim? {
+  @wishes.filter(wish => is_within(path, wish.path)).max_by(wish => wish.path.size)?.aim
 }
 
 pub fn Case.leads_to_sync(self, path: Str) -> Bool {
-  @wishes.any(wish => wish.state is :synced and is_within(wish.path, path))
+  @wishes.any(wish => wish.aim is :synced and is_within(wish.path, path))
 }
 
 pub fn Case.excluded_by(self, list: Str) -> List<Text> {
@@ -155,9 +152,9 @@ pub fn Case.may_lose(self, line: Str) -> Bool {
   if not pattern.has('/') { return false }
 
   spelled = pattern.trim_prefix("/")
-  @wishes.any(wish => match wish.state {
+  @wishes.any(wish => match wish.aim {
     :excluded => spelled == spelling(wish.path) and verdict(line, wish.path) is :included
-    :synced => {
+    :synced | :restored => {
       is_inside = is_within(spelled, spelling(wish.path))
       is_parent = folders_above(wish.path).any(folder => spelled == spelling(folder))
       (is_inside or is_parent) and @paths.any(path => verdict(line, path) is :ignored)

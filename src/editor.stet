@@ -4,7 +4,7 @@
 // they also catch a mistake in how a list is read or written.
 import glob
 import ./entry { Entry }
-import ./goal { Goal }
+import ./goal { Aim, Goal }
 import ./kept_lines { lines_of }
 import ./planner
 import ./rule { State }
@@ -17,10 +17,10 @@ pub data Edit { text: Text, before: RuleList, after: RuleList, changed: List<Ent
 // The planner's edit was wrong, which is a bug.
 pub data FailedCheck {}
 
-spec fn is_asked(goal: Goal, wanted: State, entry: Entry) -> Bool {
+spec fn is_asked(goal: Goal, wanted: Aim, entry: Entry) -> Bool {
   any request in goal.requests {
     top = request.entry.path
-    request.state == wanted
+    request.aim == wanted
       and (entry.path == top or (top.ends_with("/") and entry.path.starts_with(top)))
   }
 }
@@ -32,7 +32,7 @@ pub fn edit_list(text: Str, goal: Goal) -> Edit {
   claim if succeeds {
     now = glob.parse_gitignore(result.text)
     every request in goal.requests {
-      now.ignores(request.entry.path, request.entry.is_folder()) == (request.state is :excluded)
+      now.ignores(request.entry.path, request.entry.is_folder()) == (request.aim is :excluded)
     }
   }
 
@@ -58,7 +58,7 @@ pub fn edit_list(text: Str, goal: Goal) -> Edit {
         is_asked(goal, :synced, folder)
           or is_asked(goal, :excluded, folder)
           or any request in goal.requests {
-            request.state is :synced and request.entry.path.starts_with(folder.path)
+            request.aim is :synced and request.entry.path.starts_with(folder.path)
           }
       }
     }

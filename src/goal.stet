@@ -3,12 +3,16 @@ import ./entry { Entry, PathProblem }
 import ./inventory { Inventory }
 import ./rule { State }
 
+// What a request wants of its path. A folder that's restored syncs, and its ordinary rules decide
+// what's inside it.
+pub type Aim = synced | excluded | restored
+
 // A request for a folder covers all that's inside it. It `is_missing` if the user's inventory
 // doesn't have the entry.
-pub data Request { entry: Entry, state: State, is_missing: Bool }
+pub data Request { entry: Entry, aim: Aim, is_missing: Bool }
 
-// Every requested entry is in the inventory, and nothing to sync is covered by something to
-// exclude.
+// Every requested entry is in the inventory. An exclusion covers no other kind of request, and
+// nothing to restore is covered by something to sync.
 pub type Goal { pub readonly inventory: Inventory, pub readonly requests: List<Request> }
   claim every request in @requests { @inventory.entries.has(request.entry) }
   claim are_compatible(@requests)
@@ -16,13 +20,16 @@ pub type Goal { pub readonly inventory: Inventory, pub readonly requests: List<R
 spec fn are_compatible(requests: [Request]) -> Bool {
   every outer in requests {
     every inner in requests {
-      if outer.state is :excluded and outer.entry.covers(inner.entry) { inner.state is :excluded }
+      if outer.entry.covers(inner.entry) {
+        (outer.aim is not :excluded or inner.aim is :excluded)
+          and (inner.aim is not :restored or outer.aim is :restored)
+      }
     }
   }
 }
 
 // Whether each wish has become a request, and there are no others.
-pub spec fn Goal.asks_exactly(self, wishes: [(Text, State)]) -> Bool {
+pub spec fn Goal.asks_exactly(self, wishes: [(Text, Aim)]) -> Bool {
   (every wish in wishes {
     any request in @requests { request.is_for(wish) }
   })
@@ -31,9 +38,9 @@ pub spec fn Goal.asks_exactly(self, wishes: [(Text, State)]) -> Bool {
     }
 }
 
-pub spec fn Request.is_for(self, wish: (Text, State)) -> Bool {
-  (path, state) = wish
-  @state == state and Entry.parse(path) returns named and @entry.is_named_by(named)
+pub spec fn Request.is_for(self, wish: (Text, Aim)) -> Bool {
+  (path, aim) = wish
+  @aim == aim and Entry.parse(path) returns named and @entry.is_named_by(named)
 }
 
 // Whether the requests that are marked as missing are just those that `known` doesn't have.
@@ -47,6 +54,7 @@ pub type Refusal =
   | not_in_inventory(Entry)
   | not_a_folder(Entry)
   | conflict(synced: Entry, excluded: Entry)
+  | restored_inside(restored: Entry, outer: Request)
 
 pub fn Refusal.message(self) -> Text {
   match self {
@@ -61,15 +69,15 @@ pub fn Refusal.message(self) -> Text {
     :conflict(synced, excluded) =>
       "{synced.path} can't sync while {excluded.path} is excluded (to keep only that, exclude the "
         + "folder first, and sync it in a second run)"
+    :restored_inside(restored, outer) => {
+      option = if outer.aim is :synced { "--sync" } else { "--exclude" }
+      "{restored.path} can't be restored while {outer.entry.path} is given to {option}"
+    }
   }
 }
 
 // With `allow_missing`, a path that isn't in the inventory is treated as if it were.
-pub fn Goal.new(
-  take known: Inventory,
-  wishes: [(Text, State)],
-  allow_missing: Bool = false,
-) -> Goal {
+pub fn Goal.new(take known: Inventory, wishes: [(Text, Aim)], allow_missing: Bool = false) -> Goal {
   claim if succeeds { result.asks_exactly(wishes) }
   claim if succeeds {
     every entry in (old known).entries { result.inventory.entries.has(entry) }
@@ -80,7 +88,7 @@ pub fn Goal.new(
 
   claim if succeeds { result.knows_what_is_missing_from(old known) }
 
-  named = wishes.map(((path, state)) => request_for(known, path, state))
+  named = wishes.map(((path, aim)) => request_for(known, path, aim))
   missing = named.filter(request => request.is_missing).map(request => request.entry)
   if missing.first() is some(entry) and not allow_missing { fail Refusal.not_in_inventory(entry) }
   prove every request in named {
@@ -125,9 +133,9 @@ spec fn leaves_files(inventory: Inventory, entry: Entry) -> Bool {
   }
 }
 
-fn request_for(inventory: Inventory, path: Str, state: State) -> Request {
+fn request_for(inventory: Inventory, path: Str, aim: Aim) -> Request {
   claim if succeeds {
-    result.state == state and Entry.parse(path) returns named and result.entry.is_named_by(named)
+    result.aim == aim and Entry.parse(path) returns named and result.entry.is_named_by(named)
   }
 
   claim if succeeds { leaves_files(inventory, result.entry) }
@@ -135,7 +143,8 @@ fn request_for(inventory: Inventory, path: Str, state: State) -> Request {
   claim if succeeds and result.is_missing { not inventory.includes(result.entry) }
 
   if path.has('\n') { fail Refusal.has_line_break(path) }
-  entry = Entry.parse(path) catch problem { fail Refusal.bad_path(path, problem) }
+  typed = Entry.parse(path) catch problem { fail Refusal.bad_path(path, problem) }
+  entry = if aim is :restored { typed.as_folder() } else { typed }
   for step in entry.parents() + [entry] {
     if step.is_folder() and inventory.has(step.as_file()) {
       fail Refusal.not_a_folder(step.as_file())
@@ -143,7 +152,7 @@ fn request_for(inventory: Inventory, path: Str, state: State) -> Request {
   }
 
   resolved = inventory.resolve(entry)
-  Request { entry: resolved, state, is_missing: not inventory.has(resolved) }
+  Request { entry: resolved, aim, is_missing: not inventory.has(resolved) }
 }
 
 fn refuse_conflicts(requests: [Request]) {
@@ -151,25 +160,29 @@ fn refuse_conflicts(requests: [Request]) {
 
   for outer in requests {
     for inner in requests {
-      if outer.state is :excluded and inner.state is :synced and outer.entry.covers(inner.entry) {
+      if outer.aim is :excluded and inner.aim is :synced and outer.entry.covers(inner.entry) {
         fail Refusal.conflict(inner.entry, outer.entry)
+      }
+
+      if outer.aim is not :restored and inner.aim is :restored and outer.entry.covers(inner.entry) {
+        fail Refusal.restored_inside(inner.entry, outer)
       }
     }
   }
 }
 
-// Whether the entry, or a folder above it, was requested to have this state.
-pub fn Goal.asks(self, state: State, entry: Entry) -> Bool {
-  @requests.any(request => request.state == state and request.entry.covers(entry))
+// Whether the entry, or a folder above it, was requested with this aim.
+pub fn Goal.asks(self, aim: Aim, entry: Entry) -> Bool {
+  @requests.any(request => request.aim == aim and request.entry.covers(entry))
 }
 
-// None if no request covers the entry. An exclusion inside a folder to sync wins.
+// None if no --sync or --exclude covers the entry. An exclusion inside a folder to sync wins.
 pub fn Goal.requested_state(self, entry: Entry) -> State? {
   if @asks(:excluded, entry) { :excluded } else if @asks(:synced, entry) { :synced } else { none }
 }
 
-// Whether something that was requested to sync is inside the folder.
+// Whether something that was requested to sync or be restored is inside the folder.
 pub fn Goal.needs_open(self, folder: Entry) -> Bool {
   folder.is_folder()
-    and @requests.any(request => request.state is :synced and folder.covers(request.entry))
+    and @requests.any(request => request.aim is not :excluded and folder.covers(request.entry))
 }

@@ -34,3 +34,21 @@ test "an exclusion wins inside a folder to sync" {
   expect goal.requested_state(Entry.parse(each("a/", "c"))) is none
   expect goal.needs_open(Entry.parse("a/"))
 }
+
+test "a path to restore is always a folder" {
+  expect goal_of("a/b", "~a ~./a/").paths() == ["a/"]
+  expect goal_of("a", each("~a", "~a/", "~a/b"), each(false, true)) fails Refusal.not_a_folder(_)
+  expect goal_of("a", "~new") fails Refusal.not_in_inventory(_)
+  expect goal_of("a", each("~new", "~new/"), allow_missing: true).paths() == ["new/"]
+}
+
+test "a folder can't be restored at or inside a path to sync or exclude" {
+  wishes = each("+a ~a", "~a -a/", "~a/b +a", "-a ~a/b", "~a +a/b ~a/b/c")
+  expect goal_of(each("a/b/c/x", "z"), wishes, allow_missing: true) fails Refusal.restored_inside(
+    _, _,
+  )
+}
+
+test "any request can be inside a folder to restore" {
+  expect goal_of("a/b/x a/bb/x a/c", "~a +a/b -a/b/x ~a/bb -a/c").requests.size == 5
+}

@@ -1,15 +1,19 @@
 import ./entry { Entry }
-import ./goal { Goal }
+import ./goal { Aim, Goal }
 import ./inventory { Inventory }
-import ./rule { State }
 
-// Both arguments have spaces between their paths. "+a -b" asks to sync a and to exclude b.
+// Both arguments have spaces between their paths. "+a -b ~c" asks to sync a, to exclude b and to
+// restore c.
 pub fn goal_of(files: Str, wishes: Str, allow_missing: Bool = false) -> Goal {
   Goal(Inventory.parse(files.replace(" ", "\n")), wishes.words().map(wish_of), allow_missing)
 }
 
-fn wish_of(word: Str) -> (Text, State) {
-  (word[1..], if word.starts_with("+") { :synced } else { :excluded })
+fn wish_of(word: Str) -> (Text, Aim) { (word[1..], aim_of(word[0])) }
+
+table aim_of(sign: u8) -> Aim {
+  '+'  => :synced
+  '~'  => :restored
+  else => :excluded
 }
 
 // Every text that's made of 1 to `max_count` of the pieces.

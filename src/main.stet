@@ -5,10 +5,9 @@ import cli
 import io
 import system
 import ./editor { Edit }
-import ./goal { Goal }
+import ./goal { Aim, Goal }
 import ./inventory { Inventory }
 import ./report
-import ./rule { State }
 
 // Edits LIST, a file of gitignore patterns, so that the chosen paths start or stop syncing, and
 // every other file in INVENTORY stays as it is. INVENTORY has a path on each line, or is - for
@@ -74,26 +73,26 @@ fn read_inventory(path: Path?) -> Inventory {
   }
 }
 
-fn Wish.request(self) -> (Text, State) {
+fn Wish.request(self) -> (Text, Aim) {
   claim if succeeds {
-    (path, state) = result
+    (path, aim) = result
     match self {
-      :sync(argument) => state is :synced and path.bytes == system.raw_name_bytes(argument)
-      :exclude(argument) => state is :excluded and path.bytes == system.raw_name_bytes(argument)
+      :sync(argument) => aim is :synced and path.bytes == system.raw_name_bytes(argument)
+      :exclude(argument) => aim is :excluded and path.bytes == system.raw_name_bytes(argument)
     }
   }
 
-  (argument, state) = match self {
-    :sync(path) => (path, State.synced)
-    :exclude(path) => (path, State.excluded)
+  (argument, aim) = match self {
+    :sync(path) => (path, Aim.synced)
+    :exclude(path) => (path, Aim.excluded)
   }
 
   path = system.raw_name_bytes(argument).into_text()
     else fail Failure { trouble: :refused, message: "a requested path isn't UTF-8" }
-  (path, state)
+  (path, aim)
 }
 
-fn Options.requests(self) -> List<(Text, State)> {
+fn Options.requests(self) -> List<(Text, Aim)> {
   claim if succeeds {
     result.size == @wishes.size and every index, wish in @wishes { result[index] == wish.request() }
   }

@@ -258,8 +258,8 @@ test "a list with a line of UTF-16 is refused" with scenarios {
 
 fn command_line(case: Case) -> Text {
   var words: List<Text> = ["list", "files"]
-  for (path, state) in case.arguments {
-    words.push(if state is :synced { "--sync" } else { "--exclude" })
+  for (path, aim) in case.arguments {
+    words.push(if aim is :synced { "--sync" } else { "--exclude" })
     words.push(path)
   }
 

@@ -26,9 +26,9 @@ spec fn blocks_sync(line: Line, goal: Goal, top: Entry) -> Bool {
 spec fn may_change(line: Line, goal: Goal) -> Bool {
   any request in goal.requests {
     top = request.entry
-    match request.state {
+    match request.aim {
       :excluded => blocks(line, top, :excluded, top)
-      :synced => blocks_sync(line, goal, top) or any folder: Entry {
+      :synced | :restored => blocks_sync(line, goal, top) or any folder: Entry {
         folder.is_above(top) and blocks(line, folder, :synced, folder)
       }
     }
@@ -61,7 +61,7 @@ pub fn plan(original: RuleList, goal: Goal) -> RuleList {
   for request in requests {
     invariant list.keeps(staying)
 
-    if request.state is :excluded { continue }
+    if request.aim is :excluded { continue }
     for folder in folders_to_reopen(original, goal, request.entry) {
       invariant list.keeps(staying)
 
@@ -79,7 +79,7 @@ pub fn plan(original: RuleList, goal: Goal) -> RuleList {
   for request in requests {
     invariant list.keeps(staying)
 
-    if request.state is :excluded and list.state(request.entry) is :synced {
+    if request.aim is :excluded and list.state(request.entry) is :synced {
       set_state(edit list, request.entry, :excluded)
     }
   }

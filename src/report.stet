@@ -63,17 +63,17 @@ fn explain(change: Edit, goal: Goal, request: Request) -> List<Text> {
   }
 
   top = request.entry
-  changed = change.changed.filter(
-    entry => top.covers(entry) and goal.requested_state(entry) == request.state
-  )
-  var summary = "{top.path} {outcome(request.state, not changed.is_empty())}"
+  state: State = if request.aim is :excluded { :excluded } else { :synced }
+  changed =
+    change.changed.filter(entry => top.covers(entry) and goal.requested_state(entry) == state)
+  var summary = "{top.path} {outcome(state, not changed.is_empty())}"
   if top.is_folder() and not changed.is_empty() {
     files = count_files(goal.inventory.covered_by(top)).with_noun("file", "files")
     summary.add(" ({count_files(changed).with_commas()} of {files} changed)")
   }
 
   var lines: List<Text> = [summary, "  {reason(change.after, top)}"]
-  if request.state is :synced {
+  if request.aim is :synced {
     for folder in planner.folders_to_reopen(change.before, goal, top) {
       lines.push("  reopened its parent {folder.path}")
     }

@@ -49,7 +49,7 @@ fn explanation(case: Case, wish: Wish, changed: [Text], lines: [Str]) -> Text {
 
   // A parent that was requested too has its own explanation.
   for folder in folders_above(wish.path) {
-    if wish.state is :synced and changed.has(folder) and case.wish_for(folder) is none {
+    if wish.aim is :synced and changed.has(folder) and case.wish_for(folder) is none {
       text.add("\n  reopened its parent {folder}")
     }
   }
@@ -63,9 +63,9 @@ fn explanation(case: Case, wish: Wish, changed: [Text], lines: [Str]) -> Text {
 
 fn summary(case: Case, wish: Wish, changed: [Text]) -> Text {
   inside = case.paths.filter(path => is_within(path, wish.path))
-  granted = inside.filter(path => changed.has(path) and case.wish_for(path) == wish.state)
-  (already, now) = match wish.state {
-    :synced => ("already syncs", "now syncs")
+  granted = inside.filter(path => changed.has(path) and case.wish_for(path) == wish.aim)
+  (already, now) = match wish.aim {
+    :synced | :restored => ("already syncs", "now syncs")
     :excluded => ("is already excluded", "is now excluded")
   }
 
