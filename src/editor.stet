@@ -6,6 +6,7 @@ import glob
 import ./entry { Entry }
 import ./goal { Aim, Goal }
 import ./kept_lines { lines_of }
+import ./ordinary { OrdinaryRules }
 import ./planner
 import ./rule { State }
 import ./rule_list { RuleList }
@@ -92,7 +93,9 @@ pub fn edit_list(text: Str, goal: Goal) -> Edit {
 
   before = RuleList.parse(text)
   proof kept_lines.unchanged_are_kept(lines_of(text), goal)
-  if is_satisfied(text, goal) { return Edit { text, before, after: before, changed: [] } }
+  if is_satisfied(text, goal) and are_restored(text, text, goal) {
+    return Edit { text, before, after: before, changed: [] }
+  }
 
   after = planner.plan(before, goal)
   edited = after.text()
@@ -102,6 +105,7 @@ pub fn edit_list(text: Str, goal: Goal) -> Edit {
 
 fn is_acceptable(before: Str, after: Str, goal: Goal) -> Bool {
   is_satisfied(after, goal)
+    and are_restored(before, after, goal)
     and keeps_others(before, after, goal)
     and kept_lines.check(lines_of(before), lines_of(after), goal)
 }
@@ -118,10 +122,30 @@ fn is_satisfied(text: Str, goal: Goal) -> Bool {
   })
 }
 
+fn are_restored(before: Str, after: Str, goal: Goal) -> Bool {
+  rules = glob.parse_gitignore(after)
+  goal.requests.all(request => {
+    request.aim is not :restored or is_restored(before, rules, goal, request.entry)
+  })
+}
+
+// The folder's ordinary rules in the old list decide all that the requests inside it leave alone.
+fn is_restored(before: Str, after: glob.Gitignore, goal: Goal, folder: Entry) -> Bool {
+  ordinary = OrdinaryRules(before, folder)
+  goal.inventory.covered_by(folder).all(entry => {
+    if goal.overrules(folder, entry) { return true }
+    is_kept_out = ordinary.excludes(entry) and not goal.needs_open(entry)
+    after.ignores(entry.path, entry.is_folder()) == is_kept_out
+  })
+}
+
 // Outside the requests, only a folder on the way to something that syncs may change.
 fn keeps_others(before: Str, after: Str, goal: Goal) -> Bool {
-  changed_entries(before, after, goal)
-    .all(entry => goal.requested_state(entry) is not none or goal.needs_open(entry))
+  changed_entries(before, after, goal).all(
+    entry => goal.requested_state(entry) is not none
+      or goal.asks(:restored, entry)
+      or goal.needs_open(entry)
+  )
 }
 
 fn changed_entries(before: Str, after: Str, goal: Goal) -> List<Entry> {

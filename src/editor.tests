@@ -9,6 +9,15 @@ test "the checks refuse an edit that does too little or too much" {
   expect not keeps_others("/a/", each("", "/a/*\n!/a/b/\nc"), goal)
 }
 
+test "the checks refuse a restore that lets out too much or too little" {
+  goal = goal_of("a/x a/y.key a/out/z b", "~a")
+  list = "*.key\nout/\n*\n"
+  opened = list + "!/a/\n!/a/**\n"
+  expect is_acceptable(list, opened + "/a/**/*.key\n/a/**/out/\n", goal)
+  expect not is_acceptable(list, opened + each("/a/**/*.key", "/a/**/out/", "/a/*"), goal)
+  expect not is_acceptable(list, opened + "/a/**/*.key\n/a/**/out/\n!b", goal)
+}
+
 test "an edit that loses a line is refused, though every file's state is right" {
   goal = goal_of("a/x.tmp b", "+a")
   expect is_acceptable("/gone\n*.tmp\n", "/gone\n*.tmp\n!/a/*\n", goal)
@@ -23,7 +32,7 @@ test "a request that's already satisfied leaves the text as it is" {
 // The planner and the checks each work out what a rule can match, so they could disagree.
 test "no short rule leads to an edit that the checks refuse" {
   set_time_limit(120s)
-  goal = goal_of("a/a/a a/a/aa a/* aa/a", each("+a", "+a/a", "+a/a/a", "-a/a"))
+  goal = goal_of("a/a/a a/a/aa a/* aa/a", each("+a", "+a/a", "+a/a/a", "-a/a", "~a", "~a/a"))
   for line in short_lines() { expect edit_list(line, goal) succeeds }
 }
 

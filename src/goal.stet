@@ -176,6 +176,18 @@ pub fn Goal.asks(self, aim: Aim, entry: Entry) -> Bool {
   @requests.any(request => request.aim == aim and request.entry.covers(entry))
 }
 
+// Whether this very folder was given to --restore.
+pub fn Goal.restores(self, folder: Entry) -> Bool {
+  @requests.any(request => request.aim is :restored and request.entry == folder)
+}
+
+// Whether a request inside the folder covers the entry, and so wins over restoring the folder.
+pub fn Goal.overrules(self, folder: Entry, entry: Entry) -> Bool {
+  @requests.any(request => {
+    request.entry != folder and folder.covers(request.entry) and request.entry.covers(entry)
+  })
+}
+
 // None if no --sync or --exclude covers the entry. An exclusion inside a folder to sync wins.
 pub fn Goal.requested_state(self, entry: Entry) -> State? {
   if @asks(:excluded, entry) { :excluded } else if @asks(:synced, entry) { :synced } else { none }

@@ -52,6 +52,7 @@ pub fn check(before: [Str], after: [Str], goal: Goal) -> Bool {
 
 // A rule may go if it's in a request's way today, and can match nothing outside that request. So
 // may one that names just a folder on the way, if the edited list excludes that folder's contents.
+// A folder to restore only has its blanket rules in its way, and those that exclude it.
 pub fn may_go(line: Str, after: [Str], goal: Goal) -> Bool {
   // The harm: a line that matches nothing today never goes.
   claim if result {
@@ -68,6 +69,9 @@ pub fn may_go(line: Str, after: [Str], goal: Goal) -> Bool {
     goal.asks(:excluded, top)
   } else if goal.asks(:synced, top) {
     reached.any(entry => verdict(rule, entry) is :ignored and not goal.asks(:excluded, entry))
+  } else if goal.restores(top) {
+    verdict(rule, top) is :ignored
+      or (excludes_contents(line, top) and reached.any(entry => verdict(rule, entry) is :ignored))
   } else {
     goal.needs_open(top)
       and verdict(rule, top) is :ignored

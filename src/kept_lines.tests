@@ -32,6 +32,12 @@ test "a parent's rule may only give way to one that excludes all its contents" {
   expect not accepts("/a/", "/a/*", each("+b", "-a/y"))
 }
 
+test "a restore may only lose its folder's own rule and blanket rules" {
+  expect accepts(each("/a/", "/a/*", "a/**", "/a/**/*"), "", "~a")
+  expect not accepts(each("a/", "*", "/a/y", "/a/*/", "/a/out/", "/a/out/*", "!/a/*"), "", "~a")
+  expect not check(["/a/*"], [], goal_of("a/", "~a"))
+}
+
 test "lines keep their order and their repeats" {
   expect accepts("p q p", each("p q p", "new p new q p new", "q p q p"), "+a")
   expect not accepts("p q p", each("p q", "q p", "p p q", "q p p"), "+a")

@@ -5,6 +5,7 @@
 import glob
 import ./entry { Entry }
 import ./goal { Goal }
+import ./ordinary { OrdinaryRules }
 import ./rule { Rule, State }
 import ./rule_list { Line, Match, RuleList }
 import ./subsequence
@@ -66,6 +67,15 @@ pub fn plan(original: RuleList, goal: Goal) -> RuleList {
       invariant list.keeps(staying)
 
       if reopened.add(folder) { reopen(edit list, goal, folder) }
+    }
+
+    if request.aim is :restored {
+      ordinary = OrdinaryRules(original.text(), request.entry)
+      if needs_restoring(indexed, ordinary, goal, request.entry) {
+        restore(edit list, goal, request.entry)
+      }
+
+      continue
     }
 
     sync(edit list, indexed, goal, request.entry)
@@ -155,6 +165,49 @@ fn admit_future_files(edit list: RuleList, folder: Entry) {
   if list.lines.find_last_where(line => excludes_contents(line, folder)) is some(index) {
     insert_below(edit list, index, Rule.including_everything_in(folder))
   }
+}
+
+// Whether restoring the folder would start to sync anything that exists and isn't to be excluded.
+fn needs_restoring(
+  original: glob.Gitignore,
+  ordinary: OrdinaryRules,
+  goal: Goal,
+  top: Entry,
+) -> Bool {
+  goal.inventory.covered_by(top).any(entry => {
+    original.ignores(entry.path, entry.is_folder())
+      and not ordinary.excludes(entry)
+      and not goal.asks(:excluded, entry)
+  })
+}
+
+// Syncs a folder, and leaves what's in it to its ordinary rules. The folders above it have to be
+// open.
+fn restore(edit list: RuleList, goal: Goal, top: Entry) {
+  claim only_loses(old list, list, line => blocks_sync(line, goal, top))
+
+  set_state(edit list, top, :synced)
+  while list.lines.find_where(line => is_own_blanket(line, goal, top)) is some(index) {
+    list.remove(index)
+  }
+
+  // Overriding the last blanket rule cancels every line above it, so the ordinary ones come again.
+  last = list.lines.find_last_where(line => excludes_contents(line, top)) else return
+  repeats = list.lines[..last + 1].flat_map(line => repeats_of(line, top))
+  for rule in [Rule.including_everything_in(top)] + repeats { insert_below(edit list, last, rule) }
+}
+
+// Whether it's a blanket rule that's only about this folder, and matches something in it today.
+fn is_own_blanket(line: Line, goal: Goal, top: Entry) -> Bool {
+  excludes_contents(line, top)
+    and line.rule is some(rule)
+    and rule.is_confined_to(top)
+    and goal.inventory.covered_by(top).any(entry => rule.matches(entry))
+}
+
+fn repeats_of(line: Line, top: Entry) -> List<Rule> {
+  rule = line.rule else return []
+  if excludes_contents(line, top) { [] } else { rule.repeated_within(top) }
 }
 
 // Gives the entry itself the state. The folders above it have to be open.

@@ -114,3 +114,28 @@ test "an empty folder that starts to sync can take files" {
   expect planned("* *.key", "a/", "+a") == "* !/a/ !/a/** *.key"
   expect planned("a/ *.key", "a/", "+a") == "a/ !/a/ *.key"
 }
+
+test "a restore takes away the rules for just its folder, and leaves the ordinary ones" {
+  expect planned("*.key /a/ /a/* /a/x a/** z", "a/x a/y a/z.key", "~a") == "*.key /a/x z"
+  expect planned("*.key /a/ z", "a/b/x.key a/c", "~a/b") == "*.key /a/* !/a/b/ z"
+  expect planned("build/", "site/build/x/build/y", "~site/build") == "build/ !/site/build/"
+}
+
+test "a blanket rule that stays is overridden, and the ordinary rules above it are repeated" {
+  expect planned("*.key /a/**", "a/b/x", "~a/b") == "*.key /a/** !/a/b/ !/a/b/** /a/b/**/*.key"
+  expect planned("#c /b/x /a/x !*.md * *.o", "a/y", "~a")
+    == "#c /b/x /a/x !*.md * !/a/ !/a/** /a/x !/a/**/*.md *.o"
+}
+
+test "one override serves for all of a folder's blanket rules" {
+  expect planned("* x /*/* y /a/*", "a/z", "~a") == "* !/a/ x /*/* !/a/** /a/**/x y"
+}
+
+test "a blanket rule that matches nothing today is overridden, and not removed" {
+  expect planned("*.key /a/ /a/*", "a/", "~a") == "*.key /a/* !/a/** /a/**/*.key"
+}
+
+test "a folder that's as restoring would leave it keeps its blanket rule" {
+  expect planned("*.key /a/* !/a/x", "a/x a/y.key b", "~a -b") == "*.key /a/* !/a/x /b"
+  expect planned("/a/*", "a/", "~a") == "/a/*"
+}
