@@ -1,4 +1,4 @@
-// syncedit LIST INVENTORY [--sync PATH]... [--exclude PATH]...
+// syncedit LIST INVENTORY [--sync PATH]... [--exclude PATH]... [--restore FOLDER]...
 //
 // Reads the arguments and the files, saves the edited list, and prints the report.
 import cli
@@ -12,24 +12,28 @@ import ./report
 // Edits LIST, a file of gitignore patterns, so that the chosen paths start or stop syncing, and
 // every other file in INVENTORY stays as it is. INVENTORY has a path on each line, or is - for
 // standard input. A PATH that isn't in INVENTORY is taken as a file unless it ends in a slash, or
-// another PATH is inside it.
+// another PATH is inside it. A FOLDER that's restored syncs, and LIST decides what's in it as
+// usual, but without the blanket rules, such as /FOLDER/* or *, that exclude all that's in it.
 data Options {
   list: cli.File,
   inventory: cli.FileOrDash,
   wishes: List<Wish>,
   dry_run: Bool,        // show the edit, but don't save it
   allow_missing: Bool,  // accept a PATH that isn't in the inventory (end a folder with a slash)
-} where not wishes.is_empty(), "give at least one --sync or --exclude"
+} where not wishes.is_empty(), "give at least one --sync or --exclude, or a folder to --restore"
 
 type Wish =
   | sync(Text)     // make this file, or this folder and all that's in it, sync
   | exclude(Text)  // stop this file or folder from syncing
+  | restore(Text)  // sync this folder, except for what your ordinary rules, such as *.key, exclude
 
 Options is cli.Cli {
   list as "LIST", inventory as "INVENTORY", dry_run as "-n --dry-run"
 }
 
-Wish is cli.Cli { sync as "-s --sync PATH", exclude as "-x --exclude PATH" }
+Wish is cli.Cli {
+  sync as "-s --sync PATH", exclude as "-x --exclude PATH", restore as "-r --restore FOLDER"
+}
 
 table Trouble | exit_code: u8 {
   refused     | 1
@@ -79,12 +83,14 @@ fn Wish.request(self) -> (Text, Aim) {
     match self {
       :sync(argument) => aim is :synced and path.bytes == system.raw_name_bytes(argument)
       :exclude(argument) => aim is :excluded and path.bytes == system.raw_name_bytes(argument)
+      :restore(argument) => aim is :restored and path.bytes == system.raw_name_bytes(argument)
     }
   }
 
   (argument, aim) = match self {
     :sync(path) => (path, Aim.synced)
     :exclude(path) => (path, Aim.excluded)
+    :restore(path) => (path, Aim.restored)
   }
 
   path = system.raw_name_bytes(argument).into_text()
