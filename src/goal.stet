@@ -181,6 +181,11 @@ pub fn Goal.restores(self, folder: Entry) -> Bool {
   @requests.any(request => request.aim is :restored and request.entry == folder)
 }
 
+// The folders that were given to --restore.
+pub fn Goal.restored_folders(self) -> List<Entry> {
+  @requests.filter(request => request.aim is :restored).map(request => request.entry)
+}
+
 // Whether a request inside the folder covers the entry, and so wins over restoring the folder.
 pub fn Goal.overrules(self, folder: Entry, entry: Entry) -> Bool {
   @requests.any(request => {

@@ -97,12 +97,23 @@ pub fn plan(original: RuleList, goal: Goal) -> RuleList {
   list
 }
 
-// The excluded folders on the way to an entry that nobody asked to sync whole, outermost first.
+// The excluded folders on the way to an entry, outermost first, except those that another request
+// syncs anyway.
 pub fn folders_to_reopen(original: RuleList, goal: Goal, entry: Entry) -> List<Entry> {
   claim every folder in result { folder.is_above(entry) }
 
   found = original.decider(entry) else return []
-  entry.parents().filter(folder => found.entry.covers(folder) and not goal.asks(:synced, folder))
+  entry.parents().filter(folder => {
+    found.entry.covers(folder)
+      and not goal.asks(:synced, folder)
+      and not is_opened_by_restoring(original, goal, folder)
+  })
+}
+
+fn is_opened_by_restoring(original: RuleList, goal: Goal, folder: Entry) -> Bool {
+  around = goal.restored_folders().filter(top => top.covers(folder))
+  innermost = around.max_by(top => top.path.size) else return false
+  not OrdinaryRules(original.text(), innermost).excludes(folder)
 }
 
 // Opens a folder, and keeps what wasn't asked for in it excluded.
@@ -115,7 +126,7 @@ fn reopen(edit list: RuleList, goal: Goal, folder: Entry) {
   // An exception may have had no effect so far only because the folder hid it. So the rule that
   // excludes the folder's contents can't come before this line.
   earliest = last_exception(list, others) else 0
-  if list.lines[earliest..].any(line => excludes_contents(line, folder)) {
+  if list.lines[earliest..].any(line => keeps_contents_out(line, goal, folder)) {
     set_state(edit list, folder, :synced)
   } else if confined_obstacle(list, folder, :synced) is some(found) and found.index >= earliest {
     list.rewrite(found.index, Rule.excluding_contents(folder))
@@ -134,6 +145,12 @@ fn last_exception(list: RuleList, entries: [Entry]) -> Size? {
 
 fn excludes_contents(line: Line, folder: Entry) -> Bool {
   line.rule is some(rule) and rule.effect is :excluded and rule.matches_all_in(folder)
+}
+
+// A blanket rule can't be counted on inside a folder that's restored, since that does without it.
+fn keeps_contents_out(line: Line, goal: Goal, folder: Entry) -> Bool {
+  excludes_contents(line, folder)
+    and not goal.restored_folders().any(top => top.covers(folder) and excludes_contents(line, top))
 }
 
 // Syncs a requested path and what's inside it. The folders above it have to be open.
@@ -193,7 +210,8 @@ fn restore(edit list: RuleList, goal: Goal, top: Entry) {
 
   // Overriding the last blanket rule cancels every line above it, so the ordinary ones come again.
   last = list.lines.find_last_where(line => excludes_contents(line, top)) else return
-  repeats = list.lines[..last + 1].flat_map(line => repeats_of(line, top))
+  if list.lines[last..].any(line => is_new_override(line, top)) { return }
+  repeats = list.lines[..last + 1].flat_map(line => repeats_of(line, goal, top))
   for rule in [Rule.including_everything_in(top)] + repeats { insert_below(edit list, last, rule) }
 }
 
@@ -205,9 +223,27 @@ fn is_own_blanket(line: Line, goal: Goal, top: Entry) -> Bool {
     and goal.inventory.covered_by(top).any(entry => rule.matches(entry))
 }
 
-fn repeats_of(line: Line, top: Entry) -> List<Rule> {
+// Whether this run has added the line to sync all that's in the folder, as restoring one above
+// does.
+fn is_new_override(line: Line, folder: Entry) -> Bool {
+  line.origin is none
+    and line.rule is some(rule)
+    and rule.effect is :synced
+    and rule.text.ends_with("/**")
+    and rule.matches_all_in(folder)
+}
+
+// Repeats one of the user's rules wherever it's ordinary. One such as **/a/* is a blanket rule of
+// a, but still has to hold in a/b if that's restored too.
+fn repeats_of(line: Line, goal: Goal, top: Entry) -> List<Rule> {
   rule = line.rule else return []
-  if excludes_contents(line, top) { [] } else { rule.repeated_within(top) }
+  if line.origin is none { return [] }
+  if not excludes_contents(line, top) { return rule.repeated_within(top) }
+
+  goal.restored_folders()
+    .filter(inner => top.covers(inner) and not excludes_contents(line, inner))
+    .sorted_by(inner => inner.path[..])
+    .flat_map(inner => rule.repeated_within(inner))
 }
 
 // Gives the entry itself the state. The folders above it have to be open.

@@ -139,3 +139,33 @@ test "a folder that's as restoring would leave it keeps its blanket rule" {
   expect planned("*.key /a/* !/a/x", "a/x a/y.key b", "~a -b") == "*.key /a/* !/a/x /b"
   expect planned("/a/*", "a/", "~a") == "/a/*"
 }
+
+test "a request inside a restored folder only reopens the folders that ordinary rules exclude" {
+  expect planned("*.key /a/", "a/b/x.key a/b/y", "~a +a/b/x.key") == "*.key !/a/b/x.key"
+  expect planned("out/ /a/", "a/out/x a/out/y", "~a +a/out/x") == "out/ !/a/out/ /a/out/* !/a/out/x"
+  expect planned("out/ /a/", "a/out/x a/out/y", "~a ~a/out") == "out/ !/a/out/"
+}
+
+test "a folder that's reopened inside a restored one doesn't lean on a blanket rule" {
+  expect planned("out/ *", "a/out/x", "~a +a/out/x")
+    == "out/ * !/a/ !/a/** /a/**/out/ !/a/out/ /a/out/* !/a/out/x"
+
+  // Or else asking again would sync a/out/y.
+  expect planned("out/ /a/**", "a/out/x a/out/y", "~a +a/out/x")
+    == "out/ /a/** !/a/out/ /a/out/* !/a/out/x"
+}
+
+test "a restore inside another only adds an override for a blanket rule of its own" {
+  expect planned("*.key *", "a/b/x", "~a/b ~a") == "*.key * !/a/ !/a/** /a/**/*.key"
+  expect planned("*.key * /*/b/*", "a/b/x", "~a/b ~a")
+    == "*.key * !/a/ !/a/** /a/**/*.key /*/b/* !/a/b/** /a/b/**/*.key"
+}
+
+test "the inner of two restored folders says which rules are ordinary" {
+  expect planned("**/a/*", "a/b/a/x", "~a ~a/b") == "**/a/* !/a/** /a/b/**/a/*"
+}
+
+test "a restore edits nothing if only the requests inside it have something to change" {
+  expect planned("x /a/* !/a/y", "a/x a/y", "~a +a/x") == "x /a/* !/a/x !/a/y"
+  expect planned("/a/* !/a/y", "a/x a/y", "~a -a/x") == "/a/* !/a/y"
+}
