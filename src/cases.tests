@@ -11,6 +11,8 @@ import ./inventory { Inventory }
 const names = "a,a,b,b,c,x.o,y.o,*,[a] "
 const patterns = `a,a,b,b,c,x.o,*,*,**,*.o,?,[ab],[!a]*,\*,gone`
 
+const often_in_the_way = "* /a/ /a/* /a/** /b/** /a/b/* /*/*/* **/a/* b/ *.o !/a/ !*/"
+
 pub data Wish { path: Text, aim: Aim }
 
 pub data Case {
@@ -57,9 +59,38 @@ fn random_file(edit rng: random.Rng, lines: [Text], endings: [Str]) -> Text {
   if last.is_empty() or rng.below(2) == 0 { text + ending } else { text }
 }
 
+// Half of these are inside the first, if that's a folder to restore.
+fn random_wish(edit rng: random.Rng, paths: [Text], earlier: [Wish], may_restore: Bool) -> Wish {
+  choices = if earlier.first() is some(first) and first.aim is :restored and rng.below(2) == 0 {
+    paths.filter(path => is_within(path, first.path))
+  } else {
+    copy paths
+  }
+
+  path = choices[rng.below(choices.size)]
+  if may_restore and path.ends_with("/") and rng.below(4) > 0 {
+    return Wish { path, aim: :restored }
+  }
+
+  Wish { path, aim: if rng.below(3) == 0 { :excluded } else { :synced } }
+}
+
+table clashes(outer: Aim, inner: Aim) -> Bool {
+  :excluded            | :synced   => true
+  :synced or :excluded | :restored => true
+  _                    | _         => false
+}
+
 // Returns none if the requests contradict each other.
-pub fn random_case(edit rng: random.Rng) -> Case? {
-  lines = random_lines(edit rng)
+pub fn random_case(edit rng: random.Rng, may_restore: Bool = false) -> Case? {
+  var lines = random_lines(edit rng)
+  if may_restore {
+    for _ in 0..rng.below(4) {
+      line = pick(edit rng, often_in_the_way.words().list())
+      lines.insert(rng.below(lines.size + 1), line)
+    }
+  }
+
   list = random_file(edit rng, lines, ["\n", "\r\n"])
 
   listed = List.filled_by(1 + rng.below(25), _ => random_path(edit rng))
@@ -68,14 +99,15 @@ pub fn random_case(edit rng: random.Rng) -> Case? {
 
   var wishes = List<Wish>(), arguments = List<(Text, Aim)>()
   for _ in 0..=rng.below(4) {
-    path = paths[rng.below(paths.size)]
-    aim: Aim = if rng.below(3) == 0 { :excluded } else { :synced }
+    Wish { path, aim } = random_wish(edit rng, paths, wishes, may_restore)
     wishes.push_unique(Wish { path, aim })
     arguments.push((pick(edit rng, [path, path.trim_suffix("/"), "./{path}"]), aim))
   }
 
-  for outer in wishes.filter(wish => wish.aim is :excluded) {
-    if wishes.any(wish => wish.aim is :synced and is_within(wish.path, outer.path)) { return none }
+  for outer in wishes {
+    if wishes.any(wish => clashes(outer.aim, wish.aim) and is_within(wish.path, outer.path)) {
+      return none
+    }
   }
 
   // Sometimes paths that the requests spell out don't exist yet. Then each folder needs its slash
@@ -124,12 +156,54 @@ pub fn verdict(line: Str, path: Str) -> glob.IgnoreMatch {
 }
 
 // The deepest request at or above a path says what it should be.
+pub fn Case.deepest_wish(self, path: Str) -> Wish? {
+  @wishes.filter(wish => is_within(path, wish.path)).max_by(wish => wish.path.size)
+}
+
 pub fn Case.wish_for(self, path: Str) -> Aim? {
-  @wishes.filter(wish => is_within(path, wish.path)).max_by(wish => wish.path.size)?.aim
+  wish = try @deepest_wish(path)
+  if wish.aim is not :restored { return wish.aim }
+  if @ordinarily_excludes(wish.path, path) and not @leads_to_sync(path) {
+    :excluded
+  } else {
+    :synced
+  }
+}
+
+pub fn is_blanket(line: Str, folder: Str) -> Bool {
+  last_name = line.trim_end().split('/').last() else ""
+  last_name != ""
+    and last_name.replace("*", "") == ""
+    and ["x.o", "a", "b/", "new"].all(name => verdict(line, folder + name) is :ignored)
+}
+
+// What the list would say of a path in the folder, if that were open and had no blanket rules.
+pub fn Case.ordinarily_excludes(self, folder: Str, path: Str) -> Bool {
+  ordinary = @lines.filter(line => not is_blanket(line, folder))
+  steps = (folders_above(path) + [path]).filter(step => step.size > folder.size)
+  steps.any(step => {
+    last = ordinary.last_where(line => verdict(line, step) is not :unmatched) else return false
+    not last.starts_with("!")
+  })
+}
+
+// Whether restoring the folder has something to sync, and so has to edit the list.
+pub fn Case.is_buried(self, folder: Str) -> Bool {
+  @excluded_by(@list).any(path => {
+    is_within(path, folder)
+      and not @ordinarily_excludes(folder, path)
+      and @wish_for(path) is some(:synced)
+  })
+}
+
+// Whether it's a folder that only opens because it's on the way to a request.
+pub fn Case.is_only_on_the_way(self, folder: Str) -> Bool {
+  wish = @deepest_wish(folder) else return true
+  wish.aim is :restored and @ordinarily_excludes(wish.path, folder)
 }
 
 pub fn Case.leads_to_sync(self, path: Str) -> Bool {
-  @wishes.any(wish => wish.aim is :synced and is_within(wish.path, path))
+  @wishes.any(wish => wish.aim is not :excluded and is_within(wish.path, path))
 }
 
 pub fn Case.excluded_by(self, list: Str) -> List<Text> {
@@ -154,7 +228,15 @@ pub fn Case.may_lose(self, line: Str) -> Bool {
   spelled = pattern.trim_prefix("/")
   @wishes.any(wish => match wish.aim {
     :excluded => spelled == spelling(wish.path) and verdict(line, wish.path) is :included
-    :synced | :restored => {
+    :restored => {
+      is_own = (folders_above(wish.path) + [wish.path]).any(folder => {
+        spelled == spelling(folder) and verdict(line, folder) is :ignored
+      })
+
+      is_own_blanket = is_blanket(line, wish.path) and is_within(spelled, spelling(wish.path))
+      (is_own or is_own_blanket) and @paths.any(path => verdict(line, path) is :ignored)
+    }
+    :synced => {
       is_inside = is_within(spelled, spelling(wish.path))
       is_parent = folders_above(wish.path).any(folder => spelled == spelling(folder))
       (is_inside or is_parent) and @paths.any(path => verdict(line, path) is :ignored)

@@ -1,5 +1,5 @@
 import random
-import ./cases { Case, random_case, random_path }
+import ./cases { Case, folders_above, random_case, random_path }
 import ./helpers { goal_of, short_lines }
 
 test "the checks refuse an edit that does too little or too much" {
@@ -63,18 +63,43 @@ fn expect_the_rules_hold(case: Case, edit rng: random.Rng) {
       )
     }
   }
+
+  for wish in case.wishes.filter(wish => wish.aim is :restored) {
+    expect_later_files_follow_the_rules(case, wish.path, after, edit rng)
+  }
+}
+
+fn expect_later_files_follow_the_rules(
+  case: Case,
+  folder: Str,
+  after: glob.Gitignore,
+  edit rng: random.Rng,
+) {
+  is_buried = case.is_buried(folder)
+  for _ in 0..20 {
+    later = folder + random_path(edit rng)
+    if case.deepest_wish(later)?.path != folder or case.leads_to_sync(later) { continue }
+    if not case.ordinarily_excludes(folder, later) {
+      if is_buried { expect not after.ignores(later, false) }
+    } else if not after.ignores(later, false) {
+      // Only reopening a subfolder for another request can let it out.
+      expect folders_above(later)
+        .any(parent => case.leads_to_sync(parent) and case.ordinarily_excludes(folder, parent))
+    }
+  }
 }
 
 test "random lists are edited as the spec says" {
   set_time_limit(120s)
   var rng = random.new(each(0..20))
+  may_restore = each(false, true)
   for _ in 0..500 {
-    if random_case(edit rng) is some(case) { expect_the_rules_hold(case, edit rng) }
+    if random_case(edit rng, may_restore) is some(case) { expect_the_rules_hold(case, edit rng) }
   }
 }
 
 // The seeds above are fixed, so this is the test that `stet test --for` can take further.
-test "a list from any seed is edited as the spec says" (seed: u64) {
+test "a list from any seed is edited as the spec says" (seed: u64, may_restore: Bool) {
   var rng = random.new(seed)
-  if random_case(edit rng) is some(case) { expect_the_rules_hold(case, edit rng) }
+  if random_case(edit rng, may_restore) is some(case) { expect_the_rules_hold(case, edit rng) }
 }

@@ -405,7 +405,12 @@ test "a list with a line of UTF-16 is refused" with scenarios {
 fn command_line(case: Case) -> Text {
   var words: List<Text> = ["list", "files"]
   for (path, aim) in case.arguments {
-    words.push(if aim is :synced { "--sync" } else { "--exclude" })
+    words.push(match aim {
+      :synced => "--sync"
+      :excluded => "--exclude"
+      :restored => "--restore"
+    })
+
     words.push(path)
   }
 
@@ -416,10 +421,11 @@ fn command_line(case: Case) -> Text {
 test "random commands save what was asked, and report what was saved" with scenarios {
   set_time_limit(120s)
   seed = each(0..4)
+  may_restore = each(false, true)
   with_tool(() => {
     var rng = random.new(seed)
     for _ in 0..100 {
-      case = random_case(edit rng) else continue
+      case = random_case(edit rng, may_restore) else continue
       write_file("list", case.list)
       write_file("files", case.inventory)
       preview = run_command("{command_line(case)} --dry-run")

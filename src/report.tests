@@ -48,8 +48,9 @@ test "a name can't control the terminal" {
 test "the report of a random edit is true of the list's text" {
   set_time_limit(120s)
   var rng = random.new(each(0..10)), reports = ""
+  may_restore = each(false, true)
   for _ in 0..1000 {
-    case = random_case(edit rng) else continue
+    case = random_case(edit rng, may_restore) else continue
     goal = case.goal()
     change = editor.edit_list(case.list, goal)
     text = describe(change, goal, false)
@@ -60,6 +61,9 @@ test "the report of a random edit is true of the list's text" {
   // The cases reach each kind of line.
   words = "needs removed narrowed added already changed) decided hidden default reopened taken"
   for word in words.words() { expect (word, reports.contains(word)) == (word, true) }
+  for words_of_restore in ["now restored", "already restored", "files excluded by"] {
+    expect reports.contains(words_of_restore) == may_restore
+  }
 }
 
 test "however two requests overlap, just the missing files are said to be guessed" {

@@ -1,5 +1,6 @@
 // Reads a report as a user would, and compares it with the list's text before and after.
 import ./cases { Case, Wish, folders_above, is_within, verdict }
+import ./goal { Aim }
 
 pub fn expect_true_report(report: Str, case: Case, edited: Str) {
   sections = report.trim_suffix("\n").split_text("\n\n").list()
@@ -49,10 +50,12 @@ fn explanation(case: Case, wish: Wish, changed: [Text], lines: [Str]) -> Text {
 
   // A parent that was requested too has its own explanation.
   for folder in folders_above(wish.path) {
-    if wish.aim is :synced and changed.has(folder) and case.wish_for(folder) is none {
+    if wish.aim is not :excluded and changed.has(folder) and case.is_only_on_the_way(folder) {
       text.add("\n  reopened its parent {folder}")
     }
   }
+
+  if wish.aim is :restored { text.add(exclusions(case, wish.path, lines)) }
 
   if is_file(wish.path) and case.missing.has(wish.path) {
     text.add("\n  taken as a file; if it's a folder, ask for {wish.path}/ instead")
@@ -61,11 +64,28 @@ fn explanation(case: Case, wish: Wish, changed: [Text], lines: [Str]) -> Text {
   text
 }
 
+fn exclusions(case: Case, folder: Str, lines: [Str]) -> Text {
+  files = case.paths.filter(path => is_file(path) and is_within(path, folder))
+  reasons = files.map(file => reason(file, lines))
+  var text = ""
+  for index, line in lines {
+    count = reasons.count(given => given.ends_with(" by {cited(lines, index)}"))
+    if count > 0 and not line.starts_with("!") {
+      noun = if count == 1 { "file" } else { "files" }
+      text.add("\n  {count} {noun} excluded by {cited(lines, index)}")
+    }
+  }
+
+  text
+}
+
 fn summary(case: Case, wish: Wish, changed: [Text]) -> Text {
   inside = case.paths.filter(path => is_within(path, wish.path))
-  granted = inside.filter(path => changed.has(path) and case.wish_for(path) == wish.aim)
+  counted: Aim = if wish.aim is :restored { :synced } else { wish.aim }
+  granted = inside.filter(path => changed.has(path) and case.wish_for(path) == counted)
   (already, now) = match wish.aim {
-    :synced | :restored => ("already syncs", "now syncs")
+    :restored => ("is already restored", "is now restored")
+    :synced => ("already syncs", "now syncs")
     :excluded => ("is already excluded", "is now excluded")
   }
 
