@@ -133,9 +133,8 @@ fn are_restored(before: Str, after: Str, goal: Goal) -> Bool {
 fn is_restored(before: Str, after: glob.Gitignore, goal: Goal, folder: Entry) -> Bool {
   ordinary = OrdinaryRules(before, folder)
   goal.inventory.covered_by(folder).all(entry => {
-    if goal.overrules(folder, entry) { return true }
-    is_kept_out = ordinary.excludes(entry) and not goal.needs_open(entry)
-    after.ignores(entry.path, entry.is_folder()) == is_kept_out
+    goal.overrules(folder, entry)
+      or after.ignores(entry.path, entry.is_folder()) == ordinary.keeps_out(entry, goal)
   })
 }
 

@@ -4,6 +4,7 @@
 // RuleList, so that the editor can check the planner against it.
 import glob
 import ./entry { Entry }
+import ./goal { Goal }
 import ./kept_lines { excludes_contents, lines_of }
 
 // A list without one folder's blanket rules, such as /a/*, /a/** and * for a.
@@ -20,6 +21,11 @@ pub fn OrdinaryRules.new(list: Str, folder: Entry) -> OrdinaryRules {
 // The folder and its parents count as open, whatever the rules say of them.
 pub fn OrdinaryRules.excludes(self, entry: Entry) -> Bool {
   entry.parents().any(parent => @closes(parent)) or @closes(entry)
+}
+
+// The same, unless a request inside the folder covers the entry or has to open it.
+pub fn OrdinaryRules.keeps_out(self, entry: Entry, goal: Goal) -> Bool {
+  @excludes(entry) and not goal.overrules(@folder, entry) and not goal.needs_open(entry)
 }
 
 fn OrdinaryRules.closes(self, step: Entry) -> Bool {

@@ -70,8 +70,7 @@ pub fn plan(original: RuleList, goal: Goal) -> RuleList {
     }
 
     if request.aim is :restored {
-      ordinary = OrdinaryRules(original.text(), request.entry)
-      if needs_restoring(indexed, ordinary, goal, request.entry) {
+      if needs_restoring(original.text(), indexed, goal, request.entry) {
         restore(edit list, goal, request.entry)
       }
 
@@ -184,17 +183,18 @@ fn admit_future_files(edit list: RuleList, folder: Entry) {
   }
 }
 
-// Whether restoring the folder would start to sync anything that exists and isn't to be excluded.
-fn needs_restoring(
-  original: glob.Gitignore,
-  ordinary: OrdinaryRules,
-  goal: Goal,
-  top: Entry,
-) -> Bool {
+// Whether restoring the folder would start to sync anything that exists, and that the requests
+// inside it don't keep out.
+fn needs_restoring(original: Str, indexed: glob.Gitignore, goal: Goal, top: Entry) -> Bool {
+  own = OrdinaryRules(original, top)
+  nested = goal.restored_folders()
+    .filter(folder => top.covers(folder) and folder != top)
+    .map(folder => OrdinaryRules(original, folder))
   goal.inventory.covered_by(top).any(entry => {
-    original.ignores(entry.path, entry.is_folder())
-      and not ordinary.excludes(entry)
+    indexed.ignores(entry.path, entry.is_folder())
+      and not own.excludes(entry)
       and not goal.asks(:excluded, entry)
+      and not nested.any(rules => rules.keeps_out(entry, goal))
   })
 }
 

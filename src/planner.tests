@@ -168,4 +168,5 @@ test "the inner of two restored folders says which rules are ordinary" {
 test "a restore edits nothing if only the requests inside it have something to change" {
   expect planned("x /a/* !/a/y", "a/x a/y", "~a +a/x") == "x /a/* !/a/x !/a/y"
   expect planned("/a/* !/a/y", "a/x a/y", "~a -a/x") == "/a/* !/a/y"
+  expect planned("**/a/* !*/", "a/b/a/x c", "~a ~a/b -c") == "**/a/* !*/ /c"
 }
