@@ -212,7 +212,10 @@ fn restore(edit list: RuleList, goal: Goal, top: Entry) {
   last = list.lines.find_last_where(line => excludes_contents(line, top)) else return
   if list.lines[last..].any(line => is_new_override(line, top)) { return }
   repeats = list.lines[..last + 1].flat_map(line => repeats_of(line, goal, top))
-  for rule in [Rule.including_everything_in(top)] + repeats { insert_below(edit list, last, rule) }
+  start = place_below(list, last)
+  for offset, rule in [Rule.including_everything_in(top)] + repeats {
+    list.insert(start + offset, rule)
+  }
 }
 
 // Whether it's a blanket rule that's only about this folder, and matches something in it today.
@@ -279,12 +282,16 @@ fn related_line(list: RuleList, entry: Entry) -> Size? {
   if most == 0 { none } else { shared.find_last_where(count => count == most) }
 }
 
-// Inserts the rule after any that were already added below the line, so that they read in the order
-// they were made. With no line, it goes at the end.
 fn insert_below(edit list: RuleList, line: Size?, take rule: Rule) {
   claim only_loses(old list, list, _ => false)
 
+  list.insert(place_below(list, line), rule)
+}
+
+// A new rule goes after any that were already added below the line, so that they read in the order
+// they were made. With no line, it goes at the end.
+fn place_below(list: RuleList, line: Size?) -> Size {
   var index = if line is some(above) { above + 1 } else { list.lines.size }
   while list.lines.get(index) is some(next) and next.origin is none { index += 1 }
-  list.insert(index, rule)
+  index
 }

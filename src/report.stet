@@ -5,7 +5,7 @@ import ./editor { Edit }
 import ./entry { Entry }
 import ./goal { Aim, Goal, Request }
 import ./planner
-import ./rule_list { Line, Match, RuleList }
+import ./rule_list { Line, RuleList }
 
 pub fn describe(change: Edit, goal: Goal, is_dry_run: Bool) -> Text {
   edits = line_edits(change.before, change.after)
@@ -82,7 +82,7 @@ fn explain(change: Edit, goal: Goal, request: Request) -> List<Text> {
   }
 
   if request.aim is :restored {
-    lines.append(exclusions(change, goal.inventory.covered_by(top)))
+    lines.append(exclusions(change.after, goal.inventory.covered_by(top)))
   }
 
   if request.is_missing and not top.is_folder() {
@@ -94,29 +94,61 @@ fn explain(change: Edit, goal: Goal, request: Request) -> List<Text> {
 
 fn count_files(entries: [Entry]) -> Int { entries.count(entry => not entry.is_folder()) }
 
-// How many files each rule excludes, in line order. `entries` are an open folder's, in their order.
-fn exclusions(change: Edit, entries: [Entry]) -> List<Text> {
-  // The library's reader doesn't have to try every rule, but it can't say which one matched.
-  indexed = glob.parse_gitignore(change.text)
-  var counts = List.filled(change.after.lines.size, 0), decider: Match? = none
-  for entry in entries {
-    // All that a folder hides comes directly after it.
-    if not (decider is some(folder) and folder.entry.covers(entry)) {
-      is_excluded = indexed.last_match(entry.path, entry.is_folder()) is :ignored
-      decider = if is_excluded { change.after.last_match(entry) } else { none }
-    }
+// A file that a rule excludes, or a folder with the number of files that it hides.
+data Excluded { path: Str, files: Int }
 
-    if decider is some(found) and not entry.is_folder() { counts[found.index] += 1 }
+// How many files each rule excludes, in line order. `entries` are an open folder's, in their order.
+fn exclusions(list: RuleList, entries: [Entry]) -> List<Text> {
+  rules = read_lines(list.lines)
+  var outermost = List<Excluded>()
+  for entry in entries {
+    files = if entry.is_folder() { 0 } else { 1 }
+
+    // All that a folder hides comes directly after it.
+    if outermost.last() is some(last)
+        and last.path.ends_with("/")
+        and entry.path.starts_with(last.path) {
+      outermost[outermost.size - 1].files += files
+    } else if rules.last_match(entry.path, entry.is_folder()) is :ignored {
+      outermost.push(Excluded { path: entry.path, files })
+    }
   }
 
   var lines = List<Text>()
-  for index, count in counts {
+  for index, count in files_by_last_match(list.lines, edit outermost) {
     if count == 0 { continue }
-    rule = rule_text(change.after.lines[index])
+    rule = rule_text(list.lines[index])
     lines.push("  {count.with_noun("file", "files")} excluded by line {index + 1}: {rule}")
   }
 
   lines
+}
+
+// Gives a count for each line. Trying every rule on every path is far slower than the library's
+// reader, but that can't say which rule matched. So this asks it about half of the lines at a time.
+fn files_by_last_match(lines: [Line], edit excluded: [Excluded]) -> List<Int> {
+  if lines.size == 1 or excluded.is_empty() {
+    return List.filled(lines.size, excluded.sum(item => item.files))
+  }
+
+  middle = lines.size / 2
+  later_rules = read_lines(lines[middle..])
+  var split = 0
+  for index in 0..excluded.size {
+    path = excluded[index].path
+    if later_rules.last_match(path, path.ends_with("/")) is :unmatched {
+      excluded.swap(split, index)
+      split += 1
+    }
+  }
+
+  files_by_last_match(lines[..middle], edit excluded[..split])
+    + files_by_last_match(lines[middle..], edit excluded[split..])
+}
+
+// The line break stops the reader from dropping a byte order mark of the first line's own.
+fn read_lines(lines: [Line]) -> glob.Gitignore {
+  glob.parse_gitignore(lines.map(line => "\n{line.raw}").join(""))
 }
 
 table outcome(aim: Aim, has_changed: Bool) -> Str {
