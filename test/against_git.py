@@ -3,6 +3,7 @@
 # which rule decides.
 import os
 import random
+import re
 import shutil
 import subprocess
 from pathlib import Path
@@ -17,8 +18,8 @@ def random_rule(rng):
     return start + "/".join(rng.choices(PATTERNS, k=rng.randint(1, 3))) + rng.choice(["", "", "/"])
 
 
-def synced_files():
-    command = ["git", "-C", "tree", "ls-files", "-z", "--others", "--exclude-from=../list"]
+def synced_files(rules="list"):
+    command = ["git", "-C", "tree", "ls-files", "-z", "--others", f"--exclude-from=../{rules}"]
     return set(subprocess.check_output(command).decode().split("\0")) - {""}
 
 
@@ -45,6 +46,44 @@ def try_request(rng, files):
     report = subprocess.check_output([os.environ["PROGRAM"], "list", "files", option, path])
     assert synced_files() == expected, (old_list, option, path)
     assert expected_reason(path) in report.decode(), (old_list, option, path, report)
+
+
+def is_blanket(line, folder):
+    if not re.fullmatch(r"([^!].*/|/)?\*+", line):
+        return False
+
+    # The exception opens every folder, so that the line can only match the file.
+    Path("other").write_text(f"{line}\n!*/\n")
+    return f"{folder}/probe" not in synced_files("other")
+
+
+# The inventory has only some of the files, and the rest stand for those that are made later.
+def try_restore(rng, files, inventoried):
+    names = rng.choice([file for file in inventoried if "/" in file]).split("/")
+    names = names[: rng.randint(1, len(names) - 1)]
+    folder = "/".join(names)
+    inside = {file for file in files if is_within(file, folder)}
+    lines = [random_rule(rng) for _ in range(rng.randint(1, 8))]
+    lines.insert(rng.randint(0, len(lines)), rng.choice(["*", "/*/**", "/a/*", "/a/", "b/"]))
+    old_list = "\n".join(lines)
+    Path("list").write_text(old_list)
+    before = synced_files()
+
+    ordinary = [line for line in lines if not is_blanket(line, folder)]
+    steps = ["/".join(names[: end + 1]).replace("[", "\\[") for end in range(len(names))]
+    Path("other").write_text("\n".join(ordinary + [f"!/{step}/" for step in steps]))
+    expected = synced_files("other") & inside
+
+    Path("some").write_bytes("\n".join(inventoried).encode())
+    report = subprocess.check_output([os.environ["PROGRAM"], "list", "some", "--restore", folder])
+    after = synced_files()
+    assert after & set(inventoried) == (before - inside | expected) & set(inventoried), old_list
+    if Path("list").read_text() != old_list:
+        assert after & inside == expected, (old_list, folder)
+
+    counts = re.findall(r"(\d+) files? excluded by", report.decode())
+    assert sum(map(int, counts)) == len(inside & set(inventoried) - after), (old_list, report)
+    assert expected_reason(folder) in report.decode(), (old_list, folder, report)
 
 
 # Whatever byte a rule has, the program reads it as git does, or refuses a list that isn't text.
@@ -83,6 +122,13 @@ def main():
 
     for byte in range(256):
         try_byte(byte, files)
+
+    probes = [f"{Path(folder).relative_to('tree')}/probe" for folder, _, _ in os.walk("tree")]
+    probes = [probe for probe in probes if not probe.startswith(".")]
+    for probe in probes:
+        Path("tree", probe).touch()
+    for _ in range(300):
+        try_restore(rng, files + probes, files[:30])
 
 
 main()

@@ -19,3 +19,11 @@ cp original list
 "$PROGRAM" list files --sync home > out
 tr -d , < out | grep -qF "home/ now syncs ($count of $count files changed)"
 test "$(grep -c '^  added' out)" = 333
+
+# Restoring from under a blanket rule repeats every other rule that could match in the folder.
+{ cat original; echo '*'; } > list
+"$PROGRAM" list files --restore home > out
+excluded=$(awk -F '[.]e' '$2 < 333' files | wc -l)
+tr -d , < out | grep -qF "home/ is now restored ($((count - excluded)) of $count files changed)"
+test "$(grep -c '^  added' out)" = 1001
+test "$(tr -d , < out | awk '/ excluded by line / { sum += $1 } END { print sum }')" -eq $excluded
