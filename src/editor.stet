@@ -26,6 +26,27 @@ spec fn is_asked(goal: Goal, wanted: Aim, entry: Entry) -> Bool {
   }
 }
 
+// Whether the entry is in the folder, and no request inside the folder covers it or has to open it.
+spec fn is_left_to(goal: Goal, folder: Entry, entry: Entry) -> Bool {
+  folder.is_above(entry) and every request in goal.requests {
+    not folder.is_above(request.entry)
+      or not (request.entry.covers(entry)
+        or (request.aim is not :excluded and entry.is_above(request.entry)))
+  }
+}
+
+// Whether the folder syncs, and the rules agree with its ordinary ones on all that's left to it.
+spec fn follows_ordinary_rules(rules: glob.Gitignore, ordinary: OrdinaryRules, goal: Goal) -> Bool {
+  every entry in goal.inventory.entries {
+    is_excluded = rules.ignores(entry.path, entry.is_folder())
+    if entry == ordinary.folder {
+      not is_excluded
+    } else if is_left_to(goal, ordinary.folder, entry) {
+      is_excluded == ordinary.hides(entry)
+    }
+  }
+}
+
 pub fn edit_list(text: Str, goal: Goal) -> Edit {
   spec was = glob.parse_gitignore(text)
 
@@ -37,7 +58,7 @@ pub fn edit_list(text: Str, goal: Goal) -> Edit {
     }
   }
 
-  // So does all that's inside one. Every other file keeps its state.
+  // So does all that's inside one to sync or exclude. A file outside the requests keeps its state.
   claim if succeeds {
     now = glob.parse_gitignore(result.text)
     every entry in goal.inventory.entries {
@@ -45,34 +66,51 @@ pub fn edit_list(text: Str, goal: Goal) -> Edit {
         now.ignores(entry.path, entry.is_folder())
       } else if is_asked(goal, :synced, entry) {
         not now.ignores(entry.path, entry.is_folder())
-      } else {
+      } else if not is_asked(goal, :restored, entry) {
         entry.is_folder() or now.ignores(entry.path, false) == was.ignores(entry.path, false)
       }
     }
   }
 
-  // Nor does any other folder change, even an empty one, unless it's on the way to a path to sync.
+  // In a folder that's restored, the old list's ordinary rules decide the rest.
+  claim if succeeds {
+    now = glob.parse_gitignore(result.text)
+    every request in goal.requests {
+      if request.aim is :restored {
+        follows_ordinary_rules(now, OrdinaryRules(text, request.entry), goal)
+      }
+    }
+  }
+
+  // Nor does any other folder change, even an empty one, unless it's on the way to a path to sync
+  // or restore.
   claim if succeeds {
     now = glob.parse_gitignore(result.text)
     every folder in goal.inventory.entries {
       if folder.is_folder() and now.ignores(folder.path, true) != was.ignores(folder.path, true) {
         is_asked(goal, :synced, folder)
           or is_asked(goal, :excluded, folder)
+          or is_asked(goal, :restored, folder)
           or any request in goal.requests {
-            request.aim is :synced and request.entry.path.starts_with(folder.path)
+            request.aim is not :excluded and request.entry.path.starts_with(folder.path)
           }
       }
     }
   }
 
-  // The harm: an excluded file is never sent out unless it was asked for.
+  // The harm: an excluded file is never sent out unless it was asked for. Restoring a folder
+  // doesn't ask for a file that its ordinary rules exclude.
   claim if succeeds {
     now = glob.parse_gitignore(result.text)
     every file in goal.inventory.entries {
       if not file.is_folder()
           and was.ignores(file.path, false)
           and not now.ignores(file.path, false) {
-        is_asked(goal, :synced, file)
+        is_asked(goal, :synced, file) or any request in goal.requests {
+          request.aim is :restored
+            and request.entry.covers(file)
+            and not OrdinaryRules(text, request.entry).hides(file)
+        }
       }
     }
   }
@@ -83,7 +121,13 @@ pub fn edit_list(text: Str, goal: Goal) -> Edit {
   }
 
   // Requests that are already satisfied leave the list untouched.
-  claim if every entry in goal.inventory.entries {
+  spec is_all_restored = every request in goal.requests {
+    if request.aim is :restored {
+      follows_ordinary_rules(was, OrdinaryRules(text, request.entry), goal)
+    }
+  }
+
+  claim if is_all_restored and every entry in goal.inventory.entries {
     if is_asked(goal, :excluded, entry) or is_asked(goal, :synced, entry) {
       was.ignores(entry.path, entry.is_folder()) == is_asked(goal, :excluded, entry)
     }
@@ -100,7 +144,38 @@ pub fn edit_list(text: Str, goal: Goal) -> Edit {
   after = planner.plan(before, goal)
   edited = after.text()
   if not is_acceptable(text, edited, goal) { fail FailedCheck {} }
+  prove every file in goal.inventory.entries {
+    if not file.is_folder() and is_asked(goal, :restored, file) {
+      is_asked(goal, :synced, file)
+        or is_asked(goal, :excluded, file)
+        or any request in goal.requests {
+          request.aim is :restored and is_left_to(goal, request.entry, file)
+        }
+    }
+  } by {
+    innermost_restore_decides(goal, file)
+  }
+
   Edit { text: edited, before, after, changed: changed_entries(text, edited, goal) }
+}
+
+// Of the requests that cover a file, the one with the longest path has no other inside it that
+// does.
+proof fn innermost_restore_decides(goal: Goal, file: Entry) {
+  claim if not file.is_folder() and is_asked(goal, :restored, file) {
+    is_asked(goal, :synced, file)
+      or is_asked(goal, :excluded, file)
+      or any request in goal.requests {
+        request.aim is :restored and is_left_to(goal, request.entry, file)
+      }
+  }
+
+  covering = goal.requests.filter(request => request.entry.covers(file))
+  if covering.max_by(request => request.entry.path.size) is some(innermost) {
+    prove if innermost.aim is :restored and not file.is_folder() {
+      is_left_to(goal, innermost.entry, file)
+    }
+  }
 }
 
 fn is_acceptable(before: Str, after: Str, goal: Goal) -> Bool {
@@ -125,16 +200,20 @@ fn is_satisfied(text: Str, goal: Goal) -> Bool {
 fn are_restored(before: Str, after: Str, goal: Goal) -> Bool {
   rules = glob.parse_gitignore(after)
   goal.requests.all(request => {
-    request.aim is not :restored or is_restored(before, rules, goal, request.entry)
+    request.aim is not :restored or is_restored(rules, OrdinaryRules(before, request.entry), goal)
   })
 }
 
 // The folder's ordinary rules in the old list decide all that the requests inside it leave alone.
-fn is_restored(before: Str, after: glob.Gitignore, goal: Goal, folder: Entry) -> Bool {
-  ordinary = OrdinaryRules(before, folder)
+fn is_restored(after: glob.Gitignore, ordinary: OrdinaryRules, goal: Goal) -> Bool {
+  claim result == follows_ordinary_rules(after, ordinary, goal)
+
+  folder = ordinary.folder
   goal.inventory.covered_by(folder).all(entry => {
+    // A subfolder that has to open for another request is checked with that request's path.
     goal.overrules(folder, entry)
-      or after.ignores(entry.path, entry.is_folder()) == ordinary.keeps_out(entry, goal)
+      or (entry != folder and goal.needs_open(entry))
+      or after.ignores(entry.path, entry.is_folder()) == ordinary.excludes(entry)
   })
 }
 

@@ -16,6 +16,7 @@ pub data Request { entry: Entry, aim: Aim, is_missing: Bool }
 pub type Goal { pub readonly inventory: Inventory, pub readonly requests: List<Request> }
   claim every request in @requests { @inventory.entries.has(request.entry) }
   claim are_compatible(@requests)
+  claim every request in @requests { request.aim is not :restored or request.entry.is_folder() }
 
 spec fn are_compatible(requests: [Request]) -> Bool {
   every outer in requests {
@@ -107,6 +108,10 @@ pub fn Goal.new(take known: Inventory, wishes: [(Text, Aim)], allow_missing: Boo
     request.is_missing == not (old known).entries.has(request.entry)
   }
 
+  prove every request in resolved { inventory.entries.has(request.entry) }
+  prove every request in named { request.aim is not :restored or request.entry.is_folder() }
+  prove every request in resolved { request.aim is not :restored or request.entry.is_folder() }
+
   requests = Set.of(resolved).into_list()
   refuse_conflicts(requests)
   Goal { inventory, requests }
@@ -138,6 +143,7 @@ fn request_for(inventory: Inventory, path: Str, aim: Aim) -> Request {
     result.aim == aim and Entry.parse(path) returns named and result.entry.is_named_by(named)
   }
 
+  claim if succeeds and aim is :restored { result.entry.is_folder() }
   claim if succeeds { leaves_files(inventory, result.entry) }
   claim if succeeds { result.is_missing == not inventory.entries.has(result.entry) }
   claim if succeeds and result.is_missing { not inventory.includes(result.entry) }

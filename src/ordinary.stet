@@ -8,9 +8,11 @@ import ./goal { Goal }
 import ./kept_lines { excludes_contents, lines_of }
 
 // A list without one folder's blanket rules, such as /a/*, /a/** and * for a.
-pub type OrdinaryRules { folder: Entry, rules: glob.Gitignore }
+pub type OrdinaryRules { pub readonly folder: Entry, pub readonly rules: glob.Gitignore }
 
 pub fn OrdinaryRules.new(list: Str, folder: Entry) -> OrdinaryRules {
+  claim result.folder == folder
+
   lines = lines_of(list).filter(line => not excludes_contents(line, folder))
 
   // The line breaks stop the reader from dropping a byte order mark or a carriage return of a
@@ -18,8 +20,19 @@ pub fn OrdinaryRules.new(list: Str, folder: Entry) -> OrdinaryRules {
   OrdinaryRules { folder, rules: glob.parse_gitignore("\n{lines.join("\r\n")}\r\n") }
 }
 
-// The folder and its parents count as open, whatever the rules say of them.
+// Whether the rules exclude the entry, or a subfolder that it's in. The folder and its parents
+// count as open, whatever the rules say of them.
+pub spec fn OrdinaryRules.hides(self, entry: Entry) -> Bool {
+  any step: Entry {
+    @folder.is_above(step)
+      and (step == entry or step.is_above(entry))
+      and @rules.last_match(step.path, step.is_folder()) is :ignored
+  }
+}
+
 pub fn OrdinaryRules.excludes(self, entry: Entry) -> Bool {
+  claim result == @hides(entry)
+
   entry.parents().any(parent => @closes(parent)) or @closes(entry)
 }
 

@@ -23,15 +23,28 @@ spec fn blocks_sync(line: Line, goal: Goal, top: Entry) -> Bool {
     or any inner in goal.inventory.covered_by(top) { blocks(line, inner, :synced, top) }
 }
 
+// Of the rules for what's inside the folder, only a blanket rule is in a restore's way.
+spec fn blocks_restore(line: Line, goal: Goal, top: Entry) -> Bool {
+  blocks(line, top, :synced, top)
+    or (excludes_contents(line, top) returns _
+      and excludes_contents(line, top)
+      and blocks_sync(line, goal, top))
+}
+
+spec fn blocks_parent(line: Line, top: Entry) -> Bool {
+  any folder: Entry {
+    folder.is_above(top) and blocks(line, folder, :synced, folder)
+  }
+}
+
 // Whether the line is in a request's way, and is only about that path or one folder above it.
 spec fn may_change(line: Line, goal: Goal) -> Bool {
   any request in goal.requests {
     top = request.entry
     match request.aim {
       :excluded => blocks(line, top, :excluded, top)
-      :synced | :restored => blocks_sync(line, goal, top) or any folder: Entry {
-        folder.is_above(top) and blocks(line, folder, :synced, folder)
-      }
+      :synced => blocks_sync(line, goal, top) or blocks_parent(line, top)
+      :restored => blocks_restore(line, goal, top) or blocks_parent(line, top)
     }
   }
 }
@@ -63,6 +76,17 @@ pub fn plan(original: RuleList, goal: Goal) -> RuleList {
     invariant list.keeps(staying)
 
     if request.aim is :excluded { continue }
+    prove goal.requests.has(request)
+    prove every line in staying { not may_change(line, goal) }
+    prove every line in staying { not blocks_parent(line, request.entry) }
+    prove every line in staying {
+      request.aim is not :restored or not blocks_restore(line, goal, request.entry)
+    }
+
+    prove every line in staying {
+      request.aim is not :synced or not blocks_sync(line, goal, request.entry)
+    }
+
     for folder in folders_to_reopen(original, goal, request.entry) {
       invariant list.keeps(staying)
 
@@ -201,7 +225,7 @@ fn needs_restoring(original: Str, indexed: glob.Gitignore, goal: Goal, top: Entr
 // Syncs a folder, and leaves what's in it to its ordinary rules. The folders above it have to be
 // open.
 fn restore(edit list: RuleList, goal: Goal, top: Entry) {
-  claim only_loses(old list, list, line => blocks_sync(line, goal, top))
+  claim only_loses(old list, list, line => blocks_restore(line, goal, top))
 
   set_state(edit list, top, :synced)
   while list.lines.find_where(line => is_own_blanket(line, goal, top)) is some(index) {

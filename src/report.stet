@@ -99,6 +99,8 @@ data Excluded { path: Str, files: Int }
 
 // How many files each rule excludes, in line order. `entries` are an open folder's, in their order.
 fn exclusions(list: RuleList, entries: [Entry]) -> List<Text> {
+  claim every line in result { not line.starts_with("  taken as") }
+
   rules = read_lines(list.lines)
   var outermost = List<Excluded>()
   for entry in entries {
