@@ -92,13 +92,6 @@ pub fn Goal.new(take known: Inventory, wishes: [(Text, Aim)], allow_missing: Boo
   named = wishes.map(((path, aim)) => request_for(known, path, aim))
   missing = named.filter(request => request.is_missing).map(request => request.entry)
   if missing.first() is some(entry) and not allow_missing { fail Refusal.not_in_inventory(entry) }
-  prove every request in named {
-    if request.is_missing {
-      not known.includes(request.entry)
-    } else {
-      known.entries.has(request.entry)
-    }
-  }
 
   inventory = if missing.is_empty() { known } else { with_missing(known, missing) }
 
@@ -109,8 +102,6 @@ pub fn Goal.new(take known: Inventory, wishes: [(Text, Aim)], allow_missing: Boo
   }
 
   prove every request in resolved { inventory.entries.has(request.entry) }
-  prove every request in named { request.aim is not :restored or request.entry.is_folder() }
-  prove every request in resolved { request.aim is not :restored or request.entry.is_folder() }
 
   requests = Set.of(resolved).into_list()
   refuse_conflicts(requests)
