@@ -6,7 +6,8 @@ rule wins, `!` begins an exception, and an excluded folder hides everything insi
 
 Build it with `stet build -o tmp/syncedit`, and put that file on your PATH.
 
-    syncedit LIST INVENTORY [--sync PATH]... [--exclude PATH]... [--dry-run] [--allow-missing]
+    syncedit LIST INVENTORY [--sync PATH]... [--exclude PATH]... [--restore FOLDER]...
+             [--dry-run] [--allow-missing]
 
 - **LIST** is edited in place. `--dry-run` only shows what would change.
 - **INVENTORY** lists the files that exist, including the excluded ones, or is `-` for standard
@@ -14,8 +15,9 @@ Build it with `stet build -o tmp/syncedit`, and put that file on your PATH.
   do too, if no name has a line break. To list an empty folder, end it with a slash.
 - **PATH** is a file, or a folder with all that's in it, relative to the synced folder. It isn't a
   pattern. It has to be in the inventory, unless you pass `--allow-missing`.
+- **FOLDER** is a PATH that's always a folder, with or without a slash. See "Restoring a folder".
 
-**A missing path is a file unless it ends in a slash,** or another request lies inside it. The
+**A missing PATH is a file unless it ends in a slash,** or another request lies inside it. The
 `find` above leaves out empty folders, so ask for one as `--sync site/build/ --allow-missing`.
 Whenever a missing path is taken as a file, its part of the report ends by saying so:
 
@@ -29,9 +31,9 @@ the inventory.
 
 **Warning: syncing a folder syncs the keys and other secrets in it.** `--sync` asks for the whole
 folder, so keys that are already there sync too, even if your list has `*.key`. Nor can you count on
-that rule to keep out a key that's put there later. To keep out a key that exists, give it to
-`--exclude` in the same run. To keep out later ones too, add `*.key` again at the end of the list
-afterward, before anything syncs.
+that rule to keep out a key that's put there later. **Use `--restore` instead,** which keeps out
+both. If you do need `--sync`, give a key that exists to `--exclude` in the same run. To keep out
+later ones too, add `*.key` again at the end of the list afterward, before anything syncs.
 
 ## Example
 
@@ -59,29 +61,75 @@ report can't be printed, it's 101, or 141 for a closed pipe, and the list has al
 A million files under 1,000 rules take 1 to 15 seconds, and about 200 MB. The time grows with files
 times rules, so hundreds of requests at once against that many files take minutes. The rules that a
 run adds count too: syncing 2,000 files, each in its own excluded folder, takes about 25 seconds.
+Restoring a folder of a million files takes 1 to 5 seconds. But each restore that overrides a
+blanket rule may repeat all 1,000 rules, so 30 of those at once take 40 seconds, and 100 take many
+minutes.
+
+## Restoring a folder
+
+`-r, --restore FOLDER` treats a folder as if it had never been buried. The folder starts to sync,
+and its parents are reopened as for `--sync`. Inside it, your list decides as usual, but without the
+folder's **blanket rules**. A blanket rule is an exclusion that ends in a name of only stars, with
+no slash after it, and matches all that's directly in the folder: for `a/b`, such as `/a/b/*`,
+`/a/**` or `*`. All other rules are **ordinary**, including exceptions and rules for a subfolder. So
+restoring `site/build` from under `build/` leaves `site/build/x/build` excluded.
+
+    $ printf '%s\n' '*.key' '/a/**' > list
+    $ printf '%s\n' a/b/app.js a/b/deploy.key a/c.txt > files
+    $ syncedit list files --restore a/b
+    Changed the list:
+      added line 3: !/a/b/
+      added line 4: !/a/b/**
+      added line 5: /a/b/**/*.key
+
+    a/b/ is now restored (1 of 2 files changed)
+      decided by line 3: !/a/b/
+      1 file excluded by line 5: /a/b/**/*.key
+
+A blanket rule, or one that excludes the folder or a parent, is removed or narrowed on the terms
+above. A blanket rule that has to stay is overridden just below it. The ordinary rules above it that
+could match in the folder are then repeated for that folder, even if they match nothing today, so
+they hold for later files too.
+
+The report's first count is of the files in the folder that start to sync, for whichever request.
+Its last lines count each inventoried file in the folder that's now excluded, under the rule that
+decides it or hides its subfolder.
+
+A `--sync`, an `--exclude` or another `--restore` inside the folder wins for its own path. Restoring
+is refused for a file, and for a folder that's given to `--sync` or `--exclude` or lies inside one.
+
+**There's one limit.** If the folder and all that's inventoried in it already are as restoring would
+leave them, that request edits nothing, even if a blanket rule would keep out later files. So
+restoring an empty `a/` under `/a/*` changes nothing. Restore it again once it has a file that
+should sync.
 
 ## What you can rely on
 
-**Checked on every run.** It's proved that no text is saved unless it meets these three rules, as
+**Checked on every run.** It's proved that no text is saved unless it meets these four rules, as
 judged by the library's gitignore reader. That such a text is always found is only tested.
 
-- Each requested path ends up as requested, with all that's inventoried inside it. An exclusion wins
-  inside a folder to sync.
+- Each path to sync or exclude ends up as requested, with all that's inventoried inside it. An
+  exclusion wins inside a folder to sync.
+- A restored folder syncs. What's inventoried in it syncs just when its ordinary rules let it, apart
+  from the requests inside it and the folders on the way to them. Picking out the ordinary rules is
+  only tested.
 - Every other inventoried file keeps its state. So does every other folder, unless it's on the way
-  to a path to sync.
+  to a path to sync or restore.
 - Your lines are still there, in their order and with their repeats. One that matches nothing
   inventoried or requested, such as a comment, never goes. A rule may only go if it goes against a
   request and spells out a path within it, or a reopened parent whose contents another rule then
-  excludes. The function that picks out those rules, and the splitting into lines, are only tested.
+  excludes. An ordinary rule for something in a restored folder stays, unless it goes against
+  another request. The function that picks out those rules, and the splitting into lines, are only
+  tested.
 
 **Proved.**
 
-- Every `--sync` and `--exclude` reaches that check, and no other request does. So does every line
-  of the inventory, unless it names nothing, as a blank line or `.` does. No carriage return is
-  dropped from an inventory in which a path ends in a bare LF. Without `--allow-missing`, a request
-  has to be in the inventory as it was read. The proof starts from the options and bytes that the
-  library reads. Tidying a spelling such as `./a//b` is only tested, and so is that reading the
-  inventory makes up no path.
+- Every `--sync`, `--exclude` and `--restore` reaches that check, and no other request does. So does
+  every line of the inventory, unless it names nothing, as a blank line or `.` does. No carriage
+  return is dropped from an inventory in which a path ends in a bare LF. Without `--allow-missing`,
+  a request has to be in the inventory as it was read. The proof starts from the options and bytes
+  that the library reads. Tidying a spelling such as `./a//b` is only tested, and so is that reading
+  the inventory makes up no path.
 - The text that's saved is the text that passed the check, against what LIST held at the time. It
   goes to one atomic update of LIST, which is the only write. A real run can't exit with 0 without
   it, and a dry run never makes it. The proof stops at the library's update.
@@ -104,4 +152,7 @@ judged by the library's gitignore reader. That such a text is always found is on
   pattern where it's known not to.
 - That valid requests are accepted, where new rules go, that line endings are kept, and what
   happens to files that are made later.
+- That later files in a restored folder follow its ordinary rules. That's compared with a separate
+  model and with git on random lists, and repeating a rule is tried on some 100,000 short lines.
+- That a restore with nothing to do edits nothing when another request in the run does.
 - That the save is all or nothing through a crash, and takes turns with another run.
