@@ -20,9 +20,9 @@ None.
 
 ## Other rules
 - The list is one gitignore file at the top of the synced folder, with the syntax that git's manual
-  gives. Case matters, and so does how an accent is encoded. `/a**/b` and `**\/b` are accepted, and
-  their `**` is read as `*`, since it isn't between slashes. Git 2.39 lets those stars match
-  slashes, so there it can disagree on what syncs.
+  gives. Case matters, and so does how an accent is encoded. `/a**/b` is read as `/a*/b`, and
+  `**\/b` as `**/b`. Git 2.39 lets the first one's stars match slashes, and needs a folder before
+  the second one's `b`, so there it can disagree on what syncs.
 - A name with no slash and nothing inside it is a file.
 - Syncing or excluding a folder covers all that's in it. Syncing `docs/` also syncs an inventoried
   `docs/a.tmp` that `*.tmp` excluded, unless `--exclude docs/a.tmp` is given too.
@@ -54,7 +54,7 @@ None.
   covers the later files that it matches. An empty folder that's requested and starts to sync also
   overrides a rule such as `*`, which would keep everything out of it.
 - A restore edits the list only if it would, by itself, start to sync the folder or something
-  inventoried in it that the run doesn't exclude.
+  inventoried in it that the requests inside it don't keep out.
 - A restore removes each blanket rule that's only about its folder, unless the folder is empty, so
   that the rule matches nothing today. One override, `!/a/b/**`, goes below the last blanket rule
   that stays, and serves for all of them. A restore inside another shares the outer one's if it can.
