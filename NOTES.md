@@ -17,6 +17,8 @@ None.
    now or is made later, unless that comes of another request inside the folder.
 9. Every other inventoried file in a restored folder syncs, unless I exclude it in that run. So do
    the later ones, once restoring has edited the list.
+10. When I give a note, every group of rules that the run adds or narrows has it directly above.
+11. A note only adds comments. Whatever is in it, the run makes the same rules in the same places.
 
 ## Other rules
 - The list is one gitignore file at the top of the synced folder, with the syntax that git's manual
@@ -63,5 +65,12 @@ None.
 - Inside two restored folders, the inner one says which rules are ordinary. So `**/a/*`, which is a
   blanket rule of `a`, still applies in `a/b` if both are restored.
 - A request inside a restored folder doesn't list as reopened the parents that restoring syncs.
+- A note of several lines becomes a comment for each, so that none is read as a rule. LF, CR LF and
+  a lone CR all end a line. A break at the very end adds no line, and an empty line is `# `. Spaces
+  are kept as they're given.
+- A note of only tabs, line breaks or other whitespace counts as all spaces. One that isn't UTF-8 is
+  a bad command line too, since the next run couldn't read the list.
+- The report shows a tab, another control character or a direction mark as U+FFFD, in a note as in a
+  rule or a path, so that it can't control the terminal. The list gets the character itself.
 - A save replaces LIST's file, even a read-only one. Its permissions and symbolic links to it are
   kept, but another hard link keeps the old text.
