@@ -1,5 +1,6 @@
 // An exclusion list, which is kept line by line so that it's written back just as it was read.
 import ./entry { Entry }
+import ./note { Note }
 import ./rule { Rule, State }
 import ./subsequence { is_subsequence, kept_by_insertion, kept_by_removal }
 
@@ -19,6 +20,12 @@ fn Line.parse(raw: Str, origin: Size) -> Line {
 }
 
 pub fn Line.matches(self, entry: Entry) -> Bool { @rule is some(rule) and rule.matches(entry) }
+
+// Whether the line has been added or narrowed since `original` was read.
+fn Line.is_edited(self, original: RuleList) -> Bool {
+  origin = @origin else return true
+  original.lines[origin].raw != @raw
+}
 
 pub fn RuleList.parse(text: Str) -> RuleList {
   var lines = List<Line>(), rest = text.trim_prefix(byte_order_mark)
@@ -153,6 +160,21 @@ pub fn RuleList.rewrite(edit self, index: Size, take rule: Rule) {
   }
 
   @lines[index] = @line_for(rule, @lines[index].origin)
+}
+
+// Puts the note above each group of lines that have been added or narrowed since `original`.
+pub fn RuleList.with_note(self, note: Note, original: RuleList) -> RuleList {
+  comments = note.comments.map(text => Line { raw: text + @line_ending, rule: none, origin: none })
+  var lines = List<Line>()
+  for index, line in @lines {
+    if line.is_edited(original) and (index == 0 or not @lines[index - 1].is_edited(original)) {
+      lines.extend(comments)
+    }
+
+    lines.push(line)
+  }
+
+  RuleList { ..self, lines }
 }
 
 fn RuleList.line_for(self, take rule: Rule, origin: Size?) -> Line {
