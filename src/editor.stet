@@ -141,7 +141,8 @@ pub fn edit_list(text: Str, goal: Goal) -> Edit {
     return Edit { text, before, after: before, changed: [] }
   }
 
-  after = planner.plan(before, goal)
+  planned = planner.plan(before, goal)
+  after = if goal.note is some(note) { planned.with_note(note, before) } else { planned }
   edited = after.text()
   if not is_acceptable(text, edited, goal) { fail FailedCheck {} }
   prove every file in goal.inventory.entries {

@@ -1,6 +1,7 @@
 // What the user asks for, checked against the inventory.
 import ./entry { Entry, PathProblem }
 import ./inventory { Inventory }
+import ./note { Note }
 import ./rule { State }
 
 // What a request wants of its path. A folder that's restored syncs, and its ordinary rules decide
@@ -12,8 +13,12 @@ pub type Aim = synced | excluded | restored
 pub data Request { entry: Entry, aim: Aim, is_missing: Bool }
 
 // Every requested entry is in the inventory. An exclusion covers no other kind of request, and
-// nothing to restore is covered by something to sync.
-pub type Goal { pub readonly inventory: Inventory, pub readonly requests: List<Request> }
+// nothing to restore is covered by something to sync. `note` is to go above the new rules.
+pub type Goal {
+  pub readonly inventory: Inventory,
+  pub readonly requests: List<Request>,
+  pub readonly note: Note?,
+}
   claim every request in @requests { @inventory.entries.has(request.entry) }
   claim are_compatible(@requests)
   claim every request in @requests { request.aim is not :restored or request.entry.is_folder() }
@@ -78,7 +83,12 @@ pub fn Refusal.message(self) -> Text {
 }
 
 // With `allow_missing`, a path that isn't in the inventory is treated as if it were.
-pub fn Goal.new(take known: Inventory, wishes: [(Text, Aim)], allow_missing: Bool = false) -> Goal {
+pub fn Goal.new(
+  take known: Inventory,
+  wishes: [(Text, Aim)],
+  allow_missing: Bool = false,
+  take note: Note? = none,
+) -> Goal {
   claim if succeeds { result.asks_exactly(wishes) }
   claim if succeeds {
     every entry in (old known).entries { result.inventory.entries.has(entry) }
@@ -105,7 +115,7 @@ pub fn Goal.new(take known: Inventory, wishes: [(Text, Aim)], allow_missing: Boo
 
   requests = Set.of(resolved).into_list()
   refuse_conflicts(requests)
-  Goal { inventory, requests }
+  Goal { inventory, requests, note }
 }
 
 fn with_missing(known: Inventory, missing: [Entry]) -> Inventory {

@@ -1,4 +1,4 @@
-// syncedit LIST INVENTORY [--sync PATH]... [--exclude PATH]... [--restore FOLDER]...
+// syncedit LIST INVENTORY [--sync PATH]... [--exclude PATH]... [--restore FOLDER]... [--note TEXT]
 //
 // Reads the arguments and the files, saves the edited list, and prints the report.
 import cli
@@ -7,6 +7,7 @@ import system
 import ./editor { Edit }
 import ./goal { Aim, Goal }
 import ./inventory { Inventory }
+import ./note { Note }
 import ./report
 
 // Edits LIST, a file of gitignore patterns, so that the chosen paths start or stop syncing, and
@@ -14,13 +15,17 @@ import ./report
 // standard input. A PATH that isn't in INVENTORY is taken as a file unless it ends in a slash, or
 // another PATH is inside it. A FOLDER that's restored syncs, and LIST decides what's in it as
 // usual, but without the blanket rules, such as /FOLDER/* or *, that exclude all that's in it.
+// A note is saved as a comment, with # before each of its lines.
 data Options {
   list: cli.File,
   inventory: cli.FileOrDash,
   wishes: List<Wish>,
+  note: NoteText?,      // say why, in a comment above each group of rules that's added or narrowed
   dry_run: Bool,        // show the edit, but don't save it
   allow_missing: Bool,  // accept a PATH that isn't in the inventory (end a folder with a slash)
 } where not wishes.is_empty(), "give at least one --sync or --exclude, or a folder to --restore"
+
+type NoteText = Text where not it.is_blank(), "can't be empty or all spaces"
 
 type Wish =
   | sync(Text)     // make this file, or this folder and all that's in it, sync
@@ -28,7 +33,7 @@ type Wish =
   | restore(Text)  // sync this folder, except for what your ordinary rules, such as *.key, exclude
 
 Options is cli.Cli {
-  list as "LIST", inventory as "INVENTORY", dry_run as "-n --dry-run"
+  list as "LIST", inventory as "INVENTORY", note as "--note TEXT", dry_run as "-n --dry-run"
 }
 
 Wish is cli.Cli {
@@ -38,6 +43,7 @@ Wish is cli.Cli {
 table Trouble | exit_code: u8 {
   refused     | 1
   bad_file    | 2
+  bad_option  | 2
   bug         | 3
 }
 
@@ -106,6 +112,12 @@ fn Options.requests(self) -> List<(Text, Aim)> {
   @wishes.map(wish => wish.request())
 }
 
+fn read_note(argument: Str) -> Note {
+  text = system.raw_name_bytes(argument).into_text()
+    else fail Failure { trouble: :bad_option, message: "--note isn't UTF-8" }
+  Note(text)
+}
+
 fn read_goal(options: Options) -> Goal {
   // The requests are just those on the command line.
   claim if succeeds {
@@ -123,8 +135,9 @@ fn read_goal(options: Options) -> Goal {
     }
   }
 
+  note = options.note.map(argument => read_note(argument))
   wishes = options.requests()
-  Goal(read_inventory(options.inventory.path()), wishes, options.allow_missing)
+  Goal(read_inventory(options.inventory.path()), wishes, options.allow_missing, note)
 }
 
 // Whether this is the edit that passed the editor's checks, for a list with these contents.
@@ -201,7 +214,7 @@ fn main() -> u8 {
 
   claim result == 3 or not run failed editor.FailedCheck
 
-  options = cli.read<Options>("syncedit") catch e { return cli.report(e) }
+  options = cli.read<Options>("syncedit", reject_repeats: true) catch e { return cli.report(e) }
   output = run(options) catch e {
     failure = match e {
       Failure(own) => own

@@ -37,7 +37,7 @@ fn line_edits(before: RuleList, after: RuleList) -> List<Text> {
 
   for index, line in after.lines {
     match line.origin {
-      none => edits.push("  added line {index + 1}: {rule_text(line)}")
+      none => edits.push("  added line {index + 1}: {added_text(line)}")
       some(origin) if before.lines[origin].raw != line.raw => {
         was = rule_text(before.lines[origin])
         edits.push("  narrowed line {index + 1}: {rule_text(line)} (was {was})")
@@ -49,7 +49,14 @@ fn line_edits(before: RuleList, after: RuleList) -> List<Text> {
   edits
 }
 
-fn rule_text(line: Line) -> Text { line.rule?.text else panic("only rules are edited or cited") }
+fn rule_text(line: Line) -> Text {
+  line.rule?.text else panic("only rules are removed, narrowed or cited")
+}
+
+// An added line that isn't a rule is one of the note's comments.
+fn added_text(line: Line) -> Text {
+  line.rule?.text else line.raw.trim_suffix("\n").trim_suffix("\r")
+}
 
 fn explain(change: Edit, goal: Goal, request: Request) -> List<Text> {
   // A guess never goes unsaid, and nothing else is called one. The first line begins with the path.

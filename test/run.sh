@@ -31,6 +31,13 @@ test $code = 1
 grep -qF "a requested path isn't UTF-8" err
 test "$before" = "$(ls -li config/list)"
 
+# So is such a note, which would make the list unreadable.
+code=0
+"$PROGRAM" config/list files --exclude notes.txt --note "$(printf 'caf\351')" 2> err || code=$?
+test $code = 2
+grep -qF -e "--note isn't UTF-8" err
+test "$before" = "$(ls -li config/list)"
+
 # A report that can't be printed isn't a success, though the list has been saved by then.
 code=0
 "$PROGRAM" config/list files --exclude notes.txt >&- 2> err || code=$?
