@@ -6,6 +6,7 @@ import glob
 import random
 import ./goal { Aim, Goal }
 import ./inventory { Inventory }
+import ./note { Note }
 
 // There are few names, so that rules, files and requests often overlap.
 const names = "a,a,b,b,c,x.o,y.o,*,[a] "
@@ -134,8 +135,8 @@ fn is_spelled_out(path: Str, arguments: [(Text, Aim)]) -> Bool {
 }
 
 // What the program makes of the case.
-pub fn Case.goal(self) -> Goal {
-  Goal(Inventory.parse(@inventory), @arguments, @allow_missing)
+pub fn Case.goal(self, note: Note? = none) -> Goal {
+  Goal(Inventory.parse(@inventory), @arguments, @allow_missing, note)
 }
 
 pub fn is_within(path: Str, top: Str) -> Bool { "{path}/".starts_with("{top.trim_suffix("/")}/") }
@@ -222,7 +223,9 @@ pub fn Case.to_exclude(self) -> List<Text> {
 
 // A line may only go if it's in a request's way, and spells out that path or a folder above it.
 pub fn Case.may_lose(self, line: Str) -> Bool {
-  pattern = line.trim_end().trim_prefix("!").trim_suffix("/")
+  // A rule from an earlier run escapes a name's last space, and doesn't escape its ].
+  trimmed = if line.ends_with(`\ `) { line.trim_suffix(`\ `) + " " } else { "{line.trim_end()}" }
+  pattern = trimmed.trim_prefix("!").trim_suffix("/")
   if not pattern.has('/') { return false }
 
   spelled = pattern.trim_prefix("/")
@@ -244,7 +247,7 @@ pub fn Case.may_lose(self, line: Str) -> Bool {
   })
 }
 
-fn spelling(path: Str) -> Text { glob.escape(path.trim_suffix("/")) }
+fn spelling(path: Str) -> Text { glob.escape(path.trim_suffix("/")).replace(`\]`, "]") }
 
 // The lines that had to stay, and aren't in the edited list as often or in the same order.
 pub fn Case.lost_lines(self, edited: Str) -> List<Text> {

@@ -1,8 +1,9 @@
 import random
-import ./cases { random_case }
+import ./cases { Case, random_case }
 import ./editor
 import ./helpers { goal_of }
-import ./report_model { expect_true_report }
+import ./note { Note }
+import ./report_model { expect_true_report, noted }
 
 fn report(list: Str, files: Str, wishes: Str) -> Text {
   goal = goal_of(files, wishes)
@@ -63,6 +64,37 @@ test "the report of a random edit is true of the list's text" {
   for word in words.words() { expect (word, reports.contains(word)) == (word, true) }
   for words_of_restore in ["now restored", "already restored", "files excluded by"] {
     expect reports.contains(words_of_restore) == may_restore
+  }
+}
+
+fn expect_only_the_note_is_added(case: Case, note: Str, comments: [Str]) -> Text {
+  plain = editor.edit_list(case.list, case.goal())
+  goal = case.goal(Note(note))
+  change = editor.edit_list(case.list, goal)
+  ending = if case.list.contains("\r\n") { "\r\n" } else { "\n" }
+  expect change.text == noted(plain.text, describe(plain, case.goal(), false), comments, ending)
+  expect_true_report(describe(change, goal, false), case, change.text)
+  change.text
+}
+
+test "a note adds just its comments to a random edit, and the report is still true" {
+  set_time_limit(120s)
+  var rng = random.new(each(0..4))
+  may_restore = each(false, true)
+  for _ in 0..500 {
+    case = random_case(edit rng, may_restore) else continue
+    _ = expect_only_the_note_is_added(case, "why: \\\r\n\n*\r!a \n", [
+      `# why: \`,
+      "# ",
+      "# *",
+      "# !a ",
+    ])
+    list = expect_only_the_note_is_added(case, "why", ["# why"])
+
+    // A later run, for other requests, meets the same note in the list.
+    other = random_case(edit rng, may_restore) else continue
+    later = Case { ..other, list, lines: list.lines().map(line => copy line) }
+    _ = expect_only_the_note_is_added(later, "why", ["# why"])
   }
 }
 

@@ -45,6 +45,20 @@ fn replayed(case: Case, edits: [Str]) -> List<Text> {
   lines
 }
 
+// What a note should make of a list that was edited without one, going by that run's report.
+pub fn noted(edited: Str, report: Str, comments: [Str], ending: Str) -> Text {
+  var text = if edited.starts_with("\u{FEFF}") { "\u{FEFF}" } else { "" }, is_in_group = false
+  for index, line in edited.trim_prefix("\u{FEFF}").split('\n').list() {
+    is_new = ["added", "narrowed"].any(action => report.contains("  {action} line {index + 1}: "))
+    if index > 0 { text.push('\n') }
+    if is_new and not is_in_group { text.add(comments.join(ending) + ending) }
+    text.add(line)
+    is_in_group = is_new
+  }
+
+  text
+}
+
 fn explanation(case: Case, wish: Wish, changed: [Text], lines: [Str]) -> Text {
   var text = "{summary(case, wish, changed)}\n  {reason(wish.path, lines)}"
 

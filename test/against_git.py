@@ -86,6 +86,20 @@ def try_restore(rng, files, inventoried):
     assert expected_reason(folder) in report.decode(), (old_list, folder, report)
 
 
+# Whatever is in a note, git reads none of it as a rule.
+def try_note(code):
+    Path("list").write_text("/a/\n*.o\n")
+    command = [os.environ["PROGRAM"], "list", "files", "--sync", "a/b"]
+    subprocess.run(command, capture_output=True, check=True)
+    expected = synced_files()
+
+    Path("list").write_text("/a/\n*.o\n")
+    note = "why{0}*{0}".format(chr(code))
+    report = subprocess.check_output(command + ["--note", note])
+    assert synced_files() == expected, note
+    assert expected_reason("a/b") in report.decode(), (note, report)
+
+
 # Whatever byte a rule has, the program reads it as git does, or refuses a list that isn't text.
 def try_byte(byte, files):
     for old_list in [b"*%c\n" % byte, b"%c*\n" % byte, b"/a/\n!/a%c/\n" % byte]:
@@ -122,6 +136,9 @@ def main():
 
     for byte in range(256):
         try_byte(byte, files)
+
+    for code in range(1, 256):  # An argument can't have a NUL.
+        try_note(code)
 
     probes = [f"{Path(folder).relative_to('tree')}/probe" for folder, _, _ in os.walk("tree")]
     probes = [probe for probe in probes if not probe.startswith(".")]

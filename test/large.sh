@@ -20,6 +20,12 @@ cp original list
 tr -d , < out | grep -qF "home/ now syncs ($count of $count files changed)"
 test "$(grep -c '^  added' out)" = 333
 
+# Each of those rules is a group of its own, and gets every line of a note.
+cp original list
+"$PROGRAM" list files --sync home --note "$(seq 100)" > out
+test "$(grep -c '^  added' out)" = $((333 * 101))
+test "$(grep -c '^# ' list)" = $((333 * 100))
+
 # Restoring from under a blanket rule repeats every other rule that could match in the folder.
 { cat original; echo '*'; } > list
 "$PROGRAM" list files --restore home > out
