@@ -120,6 +120,11 @@ pub fn edit_list(text: Str, goal: Goal) -> Edit {
     kept_lines.are_kept(lines_of(text), lines_of(result.text), goal)
   }
 
+  // A note is directly above each group of rules that's added or narrowed.
+  claim if succeeds and result.text != text and goal.note is some(note) {
+    result.text == result.after.text() and result.after.has_note(note, RuleList.parse(text))
+  }
+
   // Requests that are already satisfied leave the list untouched.
   spec is_all_restored = every request in goal.requests {
     if request.aim is :restored {

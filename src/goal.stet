@@ -89,7 +89,10 @@ pub fn Goal.new(
   allow_missing: Bool = false,
   take note: Note? = none,
 ) -> Goal {
-  claim if succeeds { result.asks_exactly(wishes) }
+  claim if succeeds {
+    result.asks_exactly(wishes) and identical(result.note, old note)
+  }
+
   claim if succeeds {
     every entry in (old known).entries { result.inventory.entries.has(entry) }
   }

@@ -124,6 +124,14 @@ fn read_goal(options: Options) -> Goal {
     options.requests() returns wishes and result.asks_exactly(wishes)
   }
 
+  // So is the note.
+  claim if succeeds {
+    match options.note {
+      some(argument) => read_note(argument) returns given and identical(result.note, given)
+      none => result.note is none
+    }
+  }
+
   // All of the inventory is there, and only --allow-missing adds to it. The requests that it
   // adds are marked, for the report.
   claim if succeeds {

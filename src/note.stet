@@ -2,13 +2,16 @@
 
 // `comments` are lines without their endings.
 pub type Note { pub readonly comments: List<Text> }
+  claim not @comments.is_empty()
 
-const line_breaks = ascii_set("\r\n")
+  // The harm: no part of a note is read as a rule.
+  claim every comment in @comments {
+    comment.starts_with("# ") and not comment.has('\n') and not comment.has('\r')
+  }
 
 // Each line of the text needs its own #, or it would be a rule. Git doesn't end a line at a lone
 // carriage return, but an editor may.
 pub fn Note.new(text: Str) -> Note {
-  var lines = text.replace("\r\n", "\n").split_in(line_breaks).map(line => "# {line}")
-  if text.ends_with("\n") or text.ends_with("\r") { _ = lines.pop() }
-  Note { comments: lines }
+  plain = text.replace("\r\n", "\n").replace("\r", "\n")
+  Note { comments: plain.trim_suffix("\n").split('\n').map(line => "# {line}") }
 }

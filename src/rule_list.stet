@@ -21,8 +21,9 @@ fn Line.parse(raw: Str, origin: Size) -> Line {
 
 pub fn Line.matches(self, entry: Entry) -> Bool { @rule is some(rule) and rule.matches(entry) }
 
-// Whether the line has been added or narrowed since `original` was read.
-fn Line.is_edited(self, original: RuleList) -> Bool {
+// Whether it's a rule that has been added or narrowed since `original` was read.
+fn Line.is_new_rule(self, original: RuleList) -> Bool {
+  if @rule is none { return false }
   origin = @origin else return true
   original.lines[origin].raw != @raw
 }
@@ -162,12 +163,54 @@ pub fn RuleList.rewrite(edit self, index: Size, take rule: Rule) {
   @lines[index] = @line_for(rule, @lines[index].origin)
 }
 
-// Puts the note above each group of lines that have been added or narrowed since `original`.
+// Whether the line is a rule, and isn't one of the original's lines as it was.
+spec fn is_changed(line: Line, original: RuleList) -> Bool {
+  line.rule is not none
+    and not (line.origin is some(at) and original.lines.get(at)?.raw == line.raw)
+}
+
+spec fn is_note_above(lines: [Line], index: Int, note: Note, ending: Str) -> Bool {
+  start = index - note.comments.size
+  0 <= start and index <= lines.size and every offset, comment in note.comments {
+    line = lines[start + offset]
+    line.origin is none and line.raw.bytes == comment.bytes + ending.bytes
+  }
+}
+
+spec fn are_noted(lines: [Line], note: Note, original: RuleList, ending: Str) -> Bool {
+  every index, line in lines {
+    if is_changed(line, original) {
+      (index > 0 and is_changed(lines[index - 1], original))
+        or is_note_above(lines, index, note, ending)
+    }
+  }
+}
+
+// Whether each added or narrowed rule is directly below another, or below a new copy of the note.
+pub spec fn RuleList.has_note(self, note: Note, original: RuleList) -> Bool {
+  are_noted(@lines, note, original, @line_ending)
+}
+
+// The rules and the user's own lines, which is all but a note that has been added.
+spec fn without_note(lines: [Line]) -> [Line] {
+  lines.filter(line => line.rule is not none or line.origin is not none)
+}
+
+// Puts the note above each group of rules that have been added or narrowed since `original`.
 pub fn RuleList.with_note(self, note: Note, original: RuleList) -> RuleList {
+  claim result.has_note(note, original)
+  claim identical(without_note(result.lines), without_note(@lines))
+
   comments = note.comments.map(text => Line { raw: text + @line_ending, rule: none, origin: none })
   var lines = List<Line>()
   for index, line in @lines {
-    if line.is_edited(original) and (index == 0 or not @lines[index - 1].is_edited(original)) {
+    invariant are_noted(lines, note, original, @line_ending)
+    invariant identical(without_note(lines), without_note(@lines[..index]))
+    invariant if index > 0 {
+      lines.size > 0 and identical(lines[lines.size - 1], @lines[index - 1])
+    }
+
+    if line.is_new_rule(original) and (index == 0 or not @lines[index - 1].is_new_rule(original)) {
       lines.extend(comments)
     }
 
