@@ -198,6 +198,7 @@ pub fn Inventory.covered_by(self, top: Entry) -> [Entry] {
   prove every entry in @entries {
     if top.covers(entry) { not (entry.path < top.path) }
   } by {
+    // A path is never less than its own prefix.
     less_past(entry.path, top.path, top.path.size)
   }
 
@@ -211,6 +212,7 @@ pub fn Inventory.covered_by(self, top: Entry) -> [Entry] {
       if top.covers(rest[i]) { top.covers(rest[j]) }
     }
   } by {
+    // The earlier entry sorts between `top` and the later one.
     shares_prefix(top.path, rest[j].path, rest[i].path)
   }
 
