@@ -7,7 +7,7 @@ rule wins, `!` begins an exception, and an excluded folder hides everything insi
 Build it with `stet build -o tmp/syncedit`, and put that file on your PATH.
 
     syncedit LIST INVENTORY [--sync PATH]... [--exclude PATH]... [--restore FOLDER]...
-             [--dry-run] [--allow-missing]
+             [--note TEXT] [--dry-run] [--allow-missing]
 
 - **LIST** is edited in place. `--dry-run` only shows what would change.
 - **INVENTORY** lists the files that exist, including the excluded ones, or is `-` for standard
@@ -16,6 +16,7 @@ Build it with `stet build -o tmp/syncedit`, and put that file on your PATH.
 - **PATH** is a file, or a folder with all that's in it, relative to the synced folder. It isn't a
   pattern. It has to be in the inventory, unless you pass `--allow-missing`.
 - **FOLDER** is a PATH that's always a folder, with or without a slash. See "Restoring a folder".
+- **TEXT** says why, in a comment above the new rules. See "Saying why".
 
 **A missing PATH is a file unless it ends in a slash,** or another request lies inside it. The
 `find` above leaves out empty folders, so ask for one as `--sync site/build/ --allow-missing`.
@@ -103,6 +104,32 @@ leave them, that request edits nothing, even if a blanket rule would keep out la
 restoring an empty `a/` under `/a/*` changes nothing. Restore it again once it has a file that
 should sync.
 
+## Saying why
+
+`--note TEXT` saves `# ` and your text directly above each group of lines that the run adds or
+narrows. A group is as many such lines as stand together in the new list, whichever requests they're
+for, so a run that only removes lines writes no note. The rules and their places are the same as
+without it. With the list and the files of the first example:
+
+    $ syncedit list files --sync archive/2019 --note "Tax audit"
+    Changed the list:
+      added line 1: # Tax audit
+      narrowed line 2: /archive/* (was /archive/)
+      added line 3: !/archive/2019/
+      added line 5: # Tax audit
+      added line 6: !/archive/2019/**/*.tmp
+
+    archive/2019/ now syncs (2 of 2 files changed)
+      decided by line 3: !/archive/2019/
+      reopened its parent archive/
+
+You can paste a message of several lines, and each gets its own `# `. In a script, write
+`--note="$reason"`, since a text that looks like an option has to be joined to the name. A note
+that's empty or all spaces, or a second `--note`, is a bad command line.
+
+Once saved, a note is a comment like your others. It stays if its rules are removed, and a later run
+writes its own, even if the same one is just above.
+
 ## What you can rely on
 
 **Checked on every run.** It's proved that no text is saved unless it meets these four rules, as
@@ -142,6 +169,10 @@ judged by the library's gitignore reader. That such a text is always found is on
 - A request's explanation ends with the "taken as a file" line if it's taken as a file and isn't in
   the inventory as it was read, and no other has such a line. Which missing paths are taken as
   folders, and joining the explanations into the printed report, are only tested.
+- If you give a note, each rule that's added or narrowed is directly below another such rule, or
+  below a new copy of the note. Adding it leaves the planned rules and your own lines as they were,
+  in their order. Each of its comments starts with `# ` and has no line break in it. That they spell
+  your text, and joining the lines into the saved text, are only tested.
 
 **Only tested.**
 
@@ -154,5 +185,7 @@ judged by the library's gitignore reader. That such a text is always found is on
   happens to files that are made later.
 - That later files in a restored folder follow its ordinary rules. That's compared with a separate
   model and with git on random lists, and repeating a rule is tried on some 100,000 short lines.
+- That a note goes nowhere else. On random cases, the list has to be the one from a run without the
+  note, with just those comments added.
 - That a restore with nothing to do edits nothing when another request in the run does.
 - That the save is all or nothing through a crash, and takes turns with another run.
