@@ -132,50 +132,51 @@ writes its own, even if the same one is just above.
 
 ## What you can rely on
 
-**Checked on every run.** It's proved that no text is saved unless it meets these four rules, as
-judged by the library's gitignore reader. That such a text is always found is only tested.
+What's proved about syncing covers only the paths that you request or inventory, and the folders
+above them. A file that's made later, or that the inventory leaves out, isn't covered. The proofs
+trust Stet's library to read the command line, match gitignore patterns, and read and save files.
 
-- Each path to sync or exclude ends up as requested, with all that's inventoried inside it. An
-  exclusion wins inside a folder to sync.
-- A restored folder syncs. What's inventoried in it syncs just when its ordinary rules let it, apart
-  from the requests inside it and the folders on the way to them. Picking out the ordinary rules is
+**Checked on every run.** It's proved that an edit is saved only if it passes these four checks.
+It isn't proved that such an edit is always found, and REVIEWS.md has a case where it isn't: a
+restore inside another. The run then exits with 3 and saves nothing.
+
+- Each path to sync or exclude ends up as requested, with all that's inside it. An exclusion wins
+  inside a folder to sync.
+- A restored folder syncs. What's in it syncs just when its ordinary rules let it, apart from the
+  requests inside it and the folders on the way to them. Telling ordinary rules from blanket ones is
   only tested.
-- Every other inventoried file keeps its state. So does every other folder, unless it's on the way
-  to a path to sync or restore.
-- Your lines are still there, in their order and with their repeats. One that matches nothing
-  inventoried or requested, such as a comment, never goes. A rule may only go if it goes against a
-  request and spells out a path within it, or a reopened parent whose contents another rule then
-  excludes. An ordinary rule for something in a restored folder stays, unless it goes against
-  another request. The function that picks out those rules, and the splitting into lines, are only
-  tested.
+- Every other file keeps its state. So does every other folder, unless it's on the way to a path to
+  sync or restore.
+- Your lines are still there, in their order and with their repeats, except for rules that may be
+  removed or narrowed. A line that matches nothing today, such as a comment, is never one of those.
+  It's only tested that the others are picked as they should be: a rule has to go against a request,
+  and name only a path within it, or a reopened parent whose contents another rule then excludes.
+  So an ordinary rule for something in a restored folder stays, unless it goes against another
+  request.
 
 **Proved.**
 
-- Every `--sync`, `--exclude` and `--restore` reaches that check, and no other request does. So does
-  every line of the inventory, unless it names nothing, as a blank line or `.` does. No carriage
-  return is dropped from an inventory in which a path ends in a bare LF. Without `--allow-missing`,
-  a request has to be in the inventory as it was read. The proof starts from the options and bytes
-  that the library reads. Tidying a spelling such as `./a//b` is only tested, and so is that reading
-  the inventory makes up no path.
-- The text that's saved is the text that passed the check, against what LIST held at the time. It
-  goes to one atomic update of LIST, which is the only write. A real run can't exit with 0 without
-  it, and a dry run never makes it. The proof stops at the library's update.
+- The checks cover every `--sync`, `--exclude` and `--restore` that you give, and no other request.
+  Without `--allow-missing`, each has to be in the inventory.
+- They cover every path in the inventory. A carriage return is only dropped from a line's end if no
+  path ends in a bare LF.
+- What's saved is the text that passed the checks, against what LIST held at the time. Saving LIST
+  is the only write. A real run can't exit with 0 without it, and a dry run never writes.
 - If all the requests are already satisfied, the list's text stays the same.
-- The planner itself keeps every line, in order and with repeats, except a rule that's in the way
-  today and is confined to a requested path or to one parent. That a "confined" rule can't match
-  anything else is only tested, on some 66,000 short lines.
-- The rule that's found to decide a path is the last match of the outermost excluded folder above
-  it, or else its own last match. Turning lines into rules and back is only tested.
+- The rule that's found to decide a path is the last one that matches the outermost excluded folder
+  above it. With no such folder, it's the last one that matches the path.
 - A request's explanation ends with the "taken as a file" line if it's taken as a file and isn't in
-  the inventory as it was read, and no other has such a line. Which missing paths are taken as
-  folders, and joining the explanations into the printed report, are only tested.
-- If you give a note, each rule that's added or narrowed is directly below another such rule, or
-  below a new copy of the note. Adding it leaves the planned rules and your own lines as they were,
-  in their order. Each of its comments starts with `# ` and has no line break in it. That they spell
-  your text, and joining the lines into the saved text, are only tested.
+  the inventory, and no other has such a line. Which missing paths are taken as folders is only
+  tested.
+- If you give a note, each group of added or narrowed rules has a new copy of it directly above.
+  Each line of the note starts with `# `, so none can become a rule. That the note spells your text,
+  and that the rules are the same as without it, are only tested.
 
 **Only tested.**
 
+- The steps on either side of those proofs: splitting the list into lines and rules, joining them
+  into text again, tidying a spelling such as `./a//b`, and that reading the inventory makes up no
+  path.
 - The printed report. On thousands of random cases, replaying its edits has to give the new list,
   and its deciding rules, line numbers, counts, reopened parents and guesses have to match a
   separate model.
@@ -185,6 +186,9 @@ judged by the library's gitignore reader. That such a text is always found is on
   happens to files that are made later.
 - That later files in a restored folder follow its ordinary rules. That's compared with a separate
   model and with git on random lists, and repeating a rule is tried on some 100,000 short lines.
+  With one restore inside another, a later file can be wrongly kept out (see REVIEWS.md).
+- That a rule that's removed couldn't have matched anything but a requested path, what's in it, or
+  one folder above it. That's tried on some 66,000 short lines.
 - That a note goes nowhere else. On random cases, the list has to be the one from a run without the
   note, with just those comments added.
 - That a restore with nothing to do edits nothing when another request in the run does.
