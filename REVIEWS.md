@@ -81,3 +81,92 @@ These follow from the written rules, so I don't count them as bugs. I saw each, 
    "already excluded", but git 2.39 doesn't exclude it.
 6. **Many restores swell the list.** Restoring 100 folders under 300 rules and `/home/**` added
    30,000 lines or so, and took 17 s on 200,000 files.
+
+## 2027-01-08, a second review, at 235067a
+
+I found two more bugs, and neither needs `--restore`. The first lets private files sync. The numbers
+go on from the review above, whose bugs are still open.
+
+**What I tried,** all on the built program:
+- 190,000 random cases with up to ten requests, missing paths, and up to four runs on one list. I
+  shuffled the requests, repeated each run, and asked a model of my own about files made later,
+  inside the requests and outside them. That found bug 3. The order never changed the list, a repeat
+  never edited it, and no run failed.
+- Saving: a list that's appended to, replaced, deleted or relinked during a run, SIGTERM, SIGKILL, a
+  write that fails partway, its owner, ACL and extended attributes, odd links, and a name that's 255
+  bytes long or isn't UTF-8. Also rare Unicode in notes and paths. They found nothing.
+- Times with no restore, for some 20 shapes of rule, and for up to 5,000 requests. They found bug 4.
+  A path 100 folders deep took 0.4 s. One 400 deep took over 40 s, which I don't count as realistic.
+
+### Bug 3. Syncing one file deletes its folder's rule, and the folder's later files then sync
+
+    printf '%s\n' '*' '!*/' '!*.md' /private/ > list
+    printf '%s\n' private/share.md private/id.key > files
+    syncedit list files --sync private/share.md
+
+This is the usual way to say "only Markdown, and nothing from `private`".
+
+**The right answer** narrows the last line to `/private/*`, and adds `!/private/share.md`. NOTES.md
+says that a reopened folder gets such a rule, "so files that are made there later stay excluded,
+unless one of the user's exceptions further down matches them". Here the folder's rule is the last
+line, and overrides both exceptions, so this isn't gap 1 above. The program gives that right answer
+if line 1 is `*.key`, or if the inventory also has `private/old.md`.
+
+**What it did:** it exited with 0, and its only edit was `removed old line 4: /private/`. Nothing in
+the list mentions the folder any more. A later `private/diary.md` or `private/new/x.md` now syncs,
+as git confirms, and the report doesn't warn of it. README.md tells the user that a parent's rule is
+"listed as removed if the rule for the contents is on another line", but that line is `*`, which the
+exceptions override.
+
+The same files get out:
+- with `private/` as the last line, where it adds just `!/private/`;
+- with `--restore private/pub`, and the files `private/pub/a.txt` and `private/id.key`;
+- by the two runs that the program recommends for keeping only one file of a folder. Under `*`,
+  `!*.md` and `!*/`, run `--exclude private`, and then `--sync private/share.md`. The second run
+  just undoes the first.
+
+### Bug 4. One `--exclude` takes minutes under rules like `/a/b/*`
+
+    seq 1000000 | awk '{print "proj/p" $1%1000 "/src/f" $1 ".js"}' > files
+    seq -f '/proj/p%g/build/*' 1000 > list
+    syncedit list files --exclude proj/p1 --dry-run
+
+The program itself writes a rule of this shape when it reopens a parent.
+
+**The right answer** takes seconds. README.md says "A million files under 1,000 rules take 1 to 15
+seconds". This is one request, and no rule matches any file. Unlike bug 1, it involves no restore,
+and no `**` in the list before or after.
+
+**What it did:**
+
+| Rules | Files | `--exclude proj/p1` | `git check-ignore` on every file |
+|-|-|-|-|
+| 1,000 like `/proj/p1/build/*` | 1,000,000 | stopped at 540 s | 22 s |
+| 1,000 like `/proj/p1/build/*` | the first 100,000 | 67 s | not run |
+| 100 like `/proj/p1/build/*` | 1,000,000 | 79 s | not run |
+| 1,000 like `*name1*` | the first 100,000 | 46 s | not run |
+| 1,000 like `/proj/p1/src/f1.js`, made by `--exclude` | 1,000,000 | 44 s | 20 s |
+| 1,000 like `/proj/p1/build/`, or like `*.e1` | 1,000,000 | 1.6 s | not run |
+
+With 1,000 rules like `*.e1.*`, `**/name1/*` or `/home/p1/x/**`, just 10,000 of bug 1's files took 9
+to 19 s.
+
+### More for the owner to decide
+
+These follow from the written rules too. I saw each.
+
+7. **A rule that's added after a restore can miss that folder.** Run README.md's example of
+   restoring, and then put `*.pem` at the top, beside `*.key`. A new `a/b/k.pem` syncs, because of
+   `!/a/b/**`. Restoring again, with that file inventoried, says "already restored" and leaves it
+   syncing. README.md doesn't say that such a rule has to go at the end.
+8. **An earlier `--sync` keeps part of a restored folder buried.** Under `/a/`, run `--sync a/b/x`,
+   and then `--restore a`. `a/b/y` stays excluded by `/a/b/*`, which the program wrote to stand in
+   for `/a/`. The report does count it.
+9. **A request inside a folder can leave the folder shut to later files, though it's called done.**
+   Under `*`, `--sync a/ --allow-missing` adds `!/a/**`. With `--exclude a/k.key` too, it says
+   "a/ now syncs", but adds only `!/a/`, so nothing that's put there syncs. And under `/b/*` and
+   `*.key`, with the one file `b/k.key`, `--restore b --sync b/k.key` says "b/ is now restored", but
+   leaves `/b/*` in force.
+10. **An inventory that's made from the wrong folder isn't noticed.** If it has `tree/p/y`, as from
+    `find tree`, then `--exclude tree/p` adds `/tree/p/` and says "now excluded". But if `tree` is the
+    synced folder, that rule doesn't match its `p`.
