@@ -47,20 +47,13 @@ fn expect_the_rules_hold(case: Case, edit rng: random.Rng) {
   // Asking again changes nothing.
   expect planner.plan(RuleList.parse(edited.text), goal).text() == edited.text
 
-  // A file that's made later, outside the requests, is treated as before, unless it's in a reopened
-  // folder and one of the user's own exceptions takes effect.
+  // A path that's made later, outside the requests, is treated as before, even in a reopened
+  // folder.
   before = glob.parse_gitignore(case.list)
   after = glob.parse_gitignore(edited.text)
-  exceptions = glob.parse_gitignore(case.lines.filter(line => line.starts_with("!")).join("\n"))
-  for _ in 0..20 {
-    later = Entry.parse(random_path(edit rng))
-    if case.wish_for(later.path) is not none or case.leads_to_sync(later.path) { continue }
-    if after.ignores(later.path, false) != before.ignores(later.path, false) {
-      expect before.ignores(later.path, false)
-      expect later.parents().any(folder => case.leads_to_sync(folder.path))
-      expect (later.parents() + [later]).any(
-        step => exceptions.last_match(step.path, false) is :included
-      )
+  for later in later_paths(case, "", edit rng) {
+    if case.deepest_wish(later) is none {
+      expect (later, after.ignores(later, false)) == (later, before.ignores(later, false))
     }
   }
 
@@ -76,17 +69,24 @@ fn expect_later_files_follow_the_rules(
   edit rng: random.Rng,
 ) {
   is_buried = case.is_buried(folder)
-  for _ in 0..20 {
-    later = folder + random_path(edit rng)
-    if case.deepest_wish(later)?.path != folder or case.leads_to_sync(later) { continue }
-    if not case.ordinarily_excludes(folder, later) {
-      if is_buried { expect not after.ignores(later, false) }
-    } else if not after.ignores(later, false) {
-      // Only reopening a subfolder for another request can let it out.
-      expect folders_above(later)
-        .any(parent => case.leads_to_sync(parent) and case.ordinarily_excludes(folder, parent))
+  for later in later_paths(case, folder, edit rng) {
+    if case.deepest_wish(later)?.path != folder { continue }
+    if case.ordinarily_excludes(folder, later) {
+      expect after.ignores(later, false)
+    } else if is_buried {
+      expect not after.ignores(later, false)
     }
   }
+}
+
+// Random paths in `top`, and in each folder below it that's on the way to a request.
+fn later_paths(case: Case, top: Str, edit rng: random.Rng) -> List<Text> {
+  var folders = Set.of(case.wishes.flat_map(wish => folders_above(wish.path)))
+  _ = folders.add(top)
+  folders.keys()
+    .filter(folder => folder.starts_with(top))
+    .flat_map(folder => List.filled_by(20, _ => folder + random_path(edit rng)))
+    .filter(path => not case.leads_to_sync(path))
 }
 
 test "random lists are edited as the spec says" {
