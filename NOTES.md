@@ -19,6 +19,8 @@ None.
    the later ones, once restoring has edited the list.
 10. When I give a note, every group of rules that the run adds or narrows has it directly above.
 11. A note only adds comments. Whatever is in it, the run makes the same rules in the same places.
+12. Reopening a parent never lets anything in it sync that I didn't ask for, apart from the folders
+    on the way, whether it's inventoried, left out of the inventory or made later.
 
 ## Other rules
 - The list is one gitignore file at the top of the synced folder, with the syntax that git's manual
@@ -49,9 +51,10 @@ None.
   rule that's removed.
 - A new rule that has nothing to override goes below the last rule that names the most folders in
   its path, or else at the end.
-- A reopened folder gets a rule such as `/a/*`, so files that are made there later stay excluded,
-  unless one of the user's exceptions further down matches them. If such an exception would sync an
-  inventoried file, the rule goes below it.
+- A reopened folder gets a rule such as `/a/*`, unless one such as `*` already serves. Either has to
+  be below every exception that could match something else directly in the folder, even one that a
+  later rule cancels. An exception doesn't count if its last name has no wildcard, and is that of a
+  path to sync or restore there, or of a folder on the way to one.
 - Syncing a folder only overrides the rules that exclude something in it today. Each exception also
   covers the later files that it matches. An empty folder that's requested and starts to sync also
   overrides a rule such as `*`, which would keep everything out of it.

@@ -245,7 +245,3 @@ pub fn Inventory.resolve(self, entry: Entry) -> Entry {
 
   if @has(entry.as_folder()) { entry.as_folder() } else { entry }
 }
-
-pub fn Inventory.children(self, folder: Entry) -> List<Entry> {
-  @covered_by(folder).filter(entry => entry.parent() == folder)
-}

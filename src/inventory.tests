@@ -45,6 +45,5 @@ test "a folder's contents are found among names that sort close to it" {
   inventory = Inventory.parse("a.txt\na/x\na-b/y\na/d/e\na0\n")
   folder = Entry.parse("a/")
   expect paths(inventory.covered_by(folder)) == ["a/", "a/d/", "a/d/e", "a/x"]
-  expect paths(inventory.children(folder)) == ["a/d/", "a/x"]
   expect inventory.has(folder) and not inventory.has(Entry.parse(each("a", "a0/", "b")))
 }

@@ -143,12 +143,9 @@ fn is_opened_by_restoring(original: RuleList, goal: Goal, folder: Entry) -> Bool
 fn reopen(edit list: RuleList, goal: Goal, folder: Entry) {
   claim only_loses(old list, list, line => blocks(line, folder, :synced, folder))
 
-  others = goal.inventory.children(folder)
-    .filter(child => not goal.asks(:synced, child) and not goal.needs_open(child))
-
   // An exception may have had no effect so far only because the folder hid it. So the rule that
   // excludes the folder's contents can't come before this line.
-  earliest = last_exception(list, others) else 0
+  earliest = last_exception(list, goal, folder) else 0
   if list.lines[earliest..].any(line => keeps_contents_out(line, goal, folder)) {
     set_state(edit list, folder, :synced)
   } else if confined_obstacle(list, folder, :synced) is some(found) and found.index >= earliest {
@@ -156,14 +153,21 @@ fn reopen(edit list: RuleList, goal: Goal, folder: Entry) {
     set_state(edit list, folder, :synced)
   } else {
     set_state(edit list, folder, :synced)  // This moves lines, so `earliest` is out of date.
-    above = [last_exception(list, others), related_line(list, folder)].filter_map(index => index)
+    above =
+      [last_exception(list, goal, folder), related_line(list, folder)].filter_map(index => index)
     insert_below(edit list, above.max(), Rule.excluding_contents(folder))
   }
 }
 
-// The last line that would sync one of the entries if its folder were open.
-fn last_exception(list: RuleList, entries: [Entry]) -> Size? {
-  entries.filter_map(entry => obstacle(list, entry, :excluded)?.index).max()
+// The last exception that could match something directly in the folder that wasn't asked for. That
+// needn't be in the inventory, since it may have been left out, or be made later.
+fn last_exception(list: RuleList, goal: Goal, folder: Entry) -> Size? {
+  list.lines.find_last_where(line => {
+    line.rule is some(rule) and rule.effect is :synced and rule.may_match_in(folder, name => {
+      child = goal.inventory.resolve(Entry { path: folder.path + name })
+      goal.asks(:synced, child) or goal.needs_open(child)
+    })
+  })
 }
 
 fn excludes_contents(line: Line, folder: Entry) -> Bool {

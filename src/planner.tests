@@ -61,6 +61,19 @@ test "reopening a folder doesn't let a hidden exception take effect" {
   expect planned("/a/ !/a/b/", "a/b/x a/b/private", "+a/b/x") == "/a/* !/a/b/ /a/b/* !/a/b/x"
 }
 
+test "an exception that could match anything else in a reopened folder stays above its rule" {
+  exception =
+    each("!*.md", "!y", "!/a/*/", "!/a/y/", "!/a/x*", "!/*/y", "!**/a/y", "!/a/**", "!/*/**")
+  expect planned("/a/ {exception} z", "a/x", "+a/x") == "{exception} /a/* !/a/x z"
+}
+
+test "an exception for other folders, or for just what's asked, doesn't move that rule" {
+  exception = each("!/docs/*.md", "!/a/y/z", "!/*/*/y", "!/y", "!**/c/*", "!/a//y", "!/a/..")
+  expect planned("/a/ {exception}", "a/x", "+a/x") == "/a/* !/a/x {exception}"
+  expect planned(`/a/ !x !/*/\[y] !b`, "a/x a/[y] a/b/c", "+a/x +a/[y] ~a/b")
+    == `/a/* !x !/*/\[y] !b`
+}
+
 test "contents that a rule already excludes don't get another" {
   expect planned("*", "a/b/c a/d", "+a/b/c") == "* !/a/ !/a/b/ !/a/b/c"
   expect planned("/a/* !/a/x /a/", "a/x a/y", "+a/x") == "/a/* !/a/x"

@@ -49,9 +49,12 @@ data FixedStart { text: Text, is_whole: Bool }
 
 fn Rule.fixed_start(self) -> FixedStart {
   if not @is_anchored() { return FixedStart { text: "", is_whole: false } }
+  FixedStart.of(@pattern().trim_prefix("/"))
+}
 
+fn FixedStart.of(pattern: Str) -> FixedStart {
   var text = "", is_escaped = false
-  for char in @pattern().trim_prefix("/").chars {
+  for char in pattern.chars {
     if is_wildcard(char) and not is_escaped { return FixedStart { text, is_whole: false } }
     is_escaped = char == '\\' and not is_escaped
     if not is_escaped { text.push_char(char) }
@@ -79,6 +82,26 @@ fn Rule.segments(self) -> List<Str> {
 pub fn Rule.matches_all_in(self, folder: Entry) -> Bool {
   segments = @segments()
   is_only_stars(segments[segments.size - 1]) and @matches(Entry { path: folder.path + "any" })
+}
+
+// Whether the rule could match anything directly in the folder, whether or not that exists. A name
+// that the rule spells out doesn't count if it `is_exempt`.
+pub fn Rule.may_match_in(self, folder: Entry, is_exempt: fn(Str) -> Bool) -> Bool {
+  // This is only a quicker way to rule out the rules for other folders.
+  start = @fixed_start()
+  if not start.text.starts_with(folder.path)
+      and (start.is_whole or not folder.path.starts_with(start.text)) {
+    return false
+  }
+
+  var names = @name_patterns()
+  if names.any(name => name is "" | "." | "..") { return false }  // No path has such a name.
+
+  edit last = names[names.size - 1]
+  spelled = FixedStart.of(last)
+  if spelled.is_whole and is_exempt(spelled.text) { return false }
+  if not spans_folders(last) { last = "*" }
+  spells(names, folder.path + "any")
 }
 
 fn is_only_stars(name: Str) -> Bool { not name.is_empty() and name.bytes.all(byte => byte == '*') }

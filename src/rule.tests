@@ -51,6 +51,25 @@ test "a short rule can be canceled in any folder, even with an escaped or bracke
   }
 }
 
+test "a short rule may match in a folder just if some name there matches it" {
+  set_time_limit(120s)
+  folder = Entry.parse(each("a/", "a/a/", "*/"))
+  exempt = each("", "a")
+  names = all_texts(["a", " ", "!", "*", "?", "[", "]", `\`], 4).filter(name => name != exempt)
+  children = names.map(name => Entry { path: "{folder.path}{name}/" })
+  lines = all_texts(["a", "/", `\/`, "*", "**", "?", "[a/]", `\*`, " ", "!"], 4)
+    + all_texts(["a/", "*/", "**/", "aa/"], 4)
+  for short in lines.filter_map(line => Rule.parse(line)) {
+    is_possible = children.any(child => short.matches(child))
+    may_match = short.may_match_in(folder, name => name == exempt)
+
+    // Brackets don't spell a name out, even if they only allow the one that's exempt.
+    if is_possible or exempt == "" or not short.text.has('[') {
+      expect (short.text, may_match) == (short.text, is_possible)
+    }
+  }
+}
+
 fn repeats(text: Str, folder: Str) -> Text {
   rule(text).repeated_within(Entry.parse(folder)).map(repeat => repeat.text).join(" ")
 }

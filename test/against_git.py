@@ -48,6 +48,14 @@ def try_request(rng, files):
     assert expected_reason(path) in report.decode(), (old_list, option, path, report)
 
 
+def try_one_file(file):
+    old_list = Path("list").read_bytes()
+    expected = synced_files() | {file}
+    command = [os.environ["PROGRAM"], "list", "-", "--sync", file]
+    subprocess.check_output(command, input=file.encode())
+    assert synced_files() == expected, (old_list, file)
+
+
 def is_blanket(line, folder):
     if not re.fullmatch(r"([^!].*/|/)?\*+", line):
         return False
@@ -78,6 +86,7 @@ def try_restore(rng, files, inventoried):
     report = subprocess.check_output([os.environ["PROGRAM"], "list", "some", "--restore", folder])
     after = synced_files()
     assert after & set(inventoried) == (before - inside | expected) & set(inventoried), old_list
+    assert after - inside == before - inside, (old_list, folder)
     if Path("list").read_text() != old_list:
         assert after & inside == expected, (old_list, folder)
 
@@ -146,6 +155,14 @@ def main():
         Path("tree", probe).touch()
     for _ in range(300):
         try_restore(rng, files + probes, files[:30])
+
+    # The files that an inventory leaves out stay as they are too, when just one file is requested.
+    for _ in range(300):
+        lines = [random_rule(rng) for _ in range(rng.randint(1, 6))]
+        lines += rng.sample(["*", "!*/", "!*.o", "/a/", "b/", "/*/**"], k=3)
+        rng.shuffle(lines)
+        Path("list").write_text("\n".join(lines))
+        try_one_file(rng.choice(files))
 
 
 main()
