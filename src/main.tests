@@ -289,6 +289,30 @@ test "a request inside a restored folder wins, and is in its counts" with scenar
   })
 }
 
+test "an inner restore does without a rule that the outer one repeats" with scenarios {
+  with_tool(() => {
+    write_file("list", "**/app/cache/*\n*\n")
+    write_file("files", "app/main.js\napp/cache/x\napp/cache/old/app/cache/y\n")
+    stdout = """
+      Changed the list:
+        added line 3: !/app/
+        added line 4: !/app/**
+        added line 5: /app/**/app/cache/*
+        added line 6: !/app/cache/**
+
+      app/ is now restored (3 of 3 files changed)
+        decided by line 3: !/app/
+
+      app/cache/ is now restored (2 of 2 files changed)
+        decided by line 4: !/app/**
+
+      """
+    expect run_command("list files --restore app --restore app/cache") == CommandResult { stdout }
+    expect read_file("list")
+      == "**/app/cache/*\n*\n!/app/\n!/app/**\n/app/**/app/cache/*\n!/app/cache/**\n"
+  })
+}
+
 test "a missing path to restore is a folder, and no guess" with scenarios {
   with_tool(() => {
     write_file("list", "*.key\nbuild/\n")

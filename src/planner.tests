@@ -178,6 +178,16 @@ test "the inner of two restored folders says which rules are ordinary" {
   expect planned("**/a/*", "a/b/a/x", "~a ~a/b") == "**/a/* !/a/** /a/b/**/a/*"
 }
 
+test "a repeat of the inner folder's blanket rule is overridden, even if it matches nothing today" {
+  files = "app/main.js app/cache/x" + each("", " app/cache/old/app/cache/y")
+  edited = planned("**/app/cache/* *", files, "~app ~app/cache")
+  expect edited == "**/app/cache/* * !/app/ !/app/** /app/**/app/cache/* !/app/cache/**"
+
+  rules = glob.parse_gitignore(edited.replace(" ", "\n"))
+  expect not rules.ignores("app/cache/old/app/cache/y", false)
+  expect rules.ignores("app/z/app/cache/y", false)
+}
+
 test "a restore edits nothing if only the requests inside it have something to change" {
   expect planned("x /a/* !/a/y", "a/x a/y", "~a +a/x") == "x /a/* !/a/x !/a/y"
   expect planned("/a/* !/a/y", "a/x a/y", "~a -a/x") == "/a/* !/a/y"
