@@ -27,7 +27,7 @@ pub data Case {
   allow_missing: Bool,
 }
 
-fn pick(edit rng: random.Rng, choices: [Str]) -> Text { choices[rng.below(choices.size)] }
+pub fn pick(edit rng: random.Rng, choices: [Str]) -> Text { choices[rng.below(choices.size)] }
 
 fn random_join(edit rng: random.Rng, choices: Str, max_depth: Int) -> Text {
   pieces = choices.split(',').list()

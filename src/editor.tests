@@ -1,6 +1,6 @@
 import random
-import ./cases { Case, folders_above, random_case, random_path }
-import ./helpers { goal_of, short_lines }
+import ./cases { Case, Wish, folders_above, pick, random_case, random_path }
+import ./helpers { all_texts, goal_of, short_lines }
 
 test "the checks refuse an edit that does too little or too much" {
   goal = goal_of("a/b/x a/y c", "+a/b")
@@ -58,7 +58,12 @@ fn expect_the_rules_hold(case: Case, edit rng: random.Rng) {
   }
 
   for wish in case.wishes.filter(wish => wish.aim is :restored) {
-    expect_later_files_follow_the_rules(case, wish.path, after, edit rng)
+    expect_later_files_follow_the_rules(
+      case,
+      wish.path,
+      after,
+      later_paths(case, wish.path, edit rng),
+    )
   }
 }
 
@@ -66,10 +71,10 @@ fn expect_later_files_follow_the_rules(
   case: Case,
   folder: Str,
   after: glob.Gitignore,
-  edit rng: random.Rng,
+  paths: [Text],
 ) {
   is_buried = case.is_buried(folder)
-  for later in later_paths(case, folder, edit rng) {
+  for later in paths {
     if case.deepest_wish(later)?.path != folder { continue }
     if case.ordinarily_excludes(folder, later) {
       expect after.ignores(later, false)
@@ -102,4 +107,42 @@ test "random lists are edited as the spec says" {
 test "a list from any seed is edited as the spec says" (seed: u64, may_restore: Bool) {
   var rng = random.new(seed)
   if random_case(edit rng, may_restore) is some(case) { expect_the_rules_hold(case, edit rng) }
+}
+
+// There are only two names, so that a rule for a restored folder meets its names again inside it.
+fn nested_restores(edit rng: random.Rng) -> Case {
+  lines = List.filled_by(1 + rng.below(5), _ => {
+    folders = List.filled_by(rng.below(4), _ => pick(edit rng, ["a/", "a/", "b/", "*/", "**/"]))
+    start = pick(edit rng, ["", "/", "**/", "**/", "!", "!**/"])
+    start + folders.join("") + pick(edit rng, ["*", "*", "*", "**", "b/", "x"])
+  })
+
+  folders = folders_above(List.filled_by(4, _ => pick(edit rng, ["a/", "a/", "b/"])).join("") + "x")
+  paths = (folders + folders.map(folder => folder + "x")).sorted()
+  restored = folders.filter(_ => rng.below(3) > 0)
+  Case {
+    lines,
+    list: lines.join("\n"),
+    paths,
+    inventory: paths.join("\n"),
+    missing: [],
+    wishes: restored.map(path => Wish { path, aim: :restored }),
+    arguments: restored.map(path => (path, Aim.restored)),
+    allow_missing: false,
+  }
+}
+
+test "the innermost restored folder's ordinary rules decide every later file" {
+  set_time_limit(120s)
+  var rng = random.new(each(0..8))
+  later_files = all_texts(["a/", "b/"], 4).map(folder => folder + "x")
+  for _ in 0..300 {
+    case = nested_restores(edit rng)
+    edited = edit_list(case.list, case.goal()).text
+    expect case.excluded_by(edited) == case.to_exclude()
+    for wish in case.wishes {
+      later = later_files.map(file => wish.path + file)
+      expect_later_files_follow_the_rules(case, wish.path, glob.parse_gitignore(edited), later)
+    }
+  }
 }
