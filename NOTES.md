@@ -21,6 +21,8 @@ None.
 11. A note only adds comments. Whatever is in it, the run makes the same rules in the same places.
 12. Reopening a parent never lets anything in it sync that I didn't ask for, apart from the folders
     on the way, whether it's inventoried, left out of the inventory or made later.
+13. Inside two restored folders, the inner one's ordinary rules decide, for later files too once
+    restoring it has edited the list.
 
 ## Other rules
 - The list is one gitignore file at the top of the synced folder, with the syntax that git's manual
@@ -62,11 +64,11 @@ None.
   inventoried in it that the requests inside it don't keep out.
 - A restore removes each blanket rule that's only about its folder, unless the folder is empty, so
   that the rule matches nothing today. One override, `!/a/b/**`, goes below the last blanket rule
-  that stays, and serves for all of them. A restore inside another shares the outer one's if it can.
+  that stays, and serves for all of them. A restore inside another shares the outer one's, unless
+  one of its own blanket rules, or a repeat of one that could match in it, is below that.
 - An ordinary rule may take several lines to repeat. For `a/b`, `**/b/x` becomes `/a/b/**/b/x` and
   `/a/b/x`.
-- Inside two restored folders, the inner one says which rules are ordinary. So `**/a/*`, which is a
-  blanket rule of `a`, still applies in `a/b` if both are restored.
+- `**/a/*` is a blanket rule of `a`, but still applies in `a/b` if both are restored.
 - A request inside a restored folder doesn't list as reopened the parents that restoring syncs.
 - A note of several lines becomes a comment for each, so that none is read as a rule. LF, CR LF and
   a lone CR all end a line. A break at the very end adds no line, and an empty line is `# `. Spaces

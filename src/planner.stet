@@ -237,13 +237,27 @@ fn restore(edit list: RuleList, goal: Goal, top: Entry) {
   }
 
   // Overriding the last blanket rule cancels every line above it, so the ordinary ones come again.
-  last = list.lines.find_last_where(line => excludes_contents(line, top)) else return
+  last = last_blanket(list, goal, top) else return
   if list.lines[last..].any(line => is_new_override(line, top)) { return }
   repeats = list.lines[..last + 1].flat_map(line => repeats_of(line, goal, top))
   start = place_below(list, last)
   for offset, rule in [Rule.including_everything_in(top)] + repeats {
     list.insert(start + offset, rule)
   }
+}
+
+// The last of the folder's blanket rules, or of their repeats for a restored folder around it. Such
+// a repeat may only match further down, as /a/**/a/b/* does for **/a/b/* in a/b.
+fn last_blanket(list: RuleList, goal: Goal, top: Entry) -> Size? {
+  around = goal.restored_folders().filter(folder => folder.covers(top) and folder != top)
+  repeats = list.lines
+    .filter_map(line => if excludes_contents(line, top) { line.rule } else { none })
+    .flat_map(rule => around.flat_map(folder => rule.repeated_within(folder)))
+    .filter(repeat => not repeat.repeated_within(top).is_empty())
+  list.lines.find_last_where(line => {
+    excludes_contents(line, top)
+      or (line.origin is none and repeats.any(repeat => line.rule?.text == repeat.text))
+  })
 }
 
 // Whether it's a blanket rule that's only about this folder, and matches something in it today.
