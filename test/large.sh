@@ -13,7 +13,8 @@ awk 'BEGIN {
 
 cp original list
 "$PROGRAM" list files --sync home/p7/d7/file7.e7 > out
-test "$(grep -c '^  added' out)" = 5
+test "$(grep -c '^  added' out)" = 6
+grep -qxF '  added line 1000: /home/*' out  # It's below the last of the exceptions.
 
 cp original list
 "$PROGRAM" list files --sync home > out
