@@ -3,13 +3,14 @@
 // The checks read the list's text with the library's gitignore reader, and not with RuleList, so
 // they also catch a mistake in how a list is read or written.
 import glob
+import parallel
 import ./entry { Entry }
 import ./goal { Aim, Goal }
 import ./kept_lines { lines_of }
 import ./ordinary { OrdinaryRules }
 import ./planner
-import ./rule { State }
 import ./rule_list { RuleList }
+import ./survey { Survey }
 
 // `text` is what to save. The rest is for explaining it: `changed` has the entries whose state
 // changes.
@@ -142,14 +143,18 @@ pub fn edit_list(text: Str, goal: Goal) -> Edit {
 
   before = RuleList.parse(text)
   proof kept_lines.unchanged_are_kept(lines_of(text), goal)
-  if is_satisfied(text, goal) and are_restored(text, text, goal) {
+
+  // The paths outside the requests only matter if there's an edit.
+  var old_states = Survey(text, goal.inventory.entries, entry => goal.covers(entry))
+  restores = ordinary.surveys(text, goal)
+  if is_satisfied(old_states, goal) and are_restored(old_states, restores, goal) {
     return Edit { text, before, after: before, changed: [] }
   }
 
   planned = planner.plan(before, goal)
   after = if goal.note is some(note) { planned.with_note(note, before) } else { planned }
   edited = after.text()
-  if not is_acceptable(text, edited, goal) { fail FailedCheck {} }
+  changed = checked_changes(text, edited, old_states, restores, goal) else fail FailedCheck {}
   prove every file in goal.inventory.entries {
     if not file.is_folder() and is_asked(goal, :restored, file) {
       is_asked(goal, :synced, file)
@@ -162,7 +167,7 @@ pub fn edit_list(text: Str, goal: Goal) -> Edit {
     innermost_restore_decides(goal, file)
   }
 
-  Edit { text: edited, before, after, changed: changed_entries(text, edited, goal) }
+  Edit { text: edited, before, after, changed }
 }
 
 // Of the requests that cover a file, the one with the longest path has no other inside it that
@@ -184,56 +189,111 @@ proof fn innermost_restore_decides(goal: Goal, file: Entry) {
   }
 }
 
-fn is_acceptable(before: Str, after: Str, goal: Goal) -> Bool {
-  is_satisfied(after, goal)
-    and are_restored(before, after, goal)
-    and keeps_others(before, after, goal)
+spec fn has_requested_states(rules: glob.Gitignore, goal: Goal) -> Bool {
+  every entry in goal.inventory.entries {
+    if is_asked(goal, :excluded, entry) or is_asked(goal, :synced, entry) {
+      rules.ignores(entry.path, entry.is_folder()) == is_asked(goal, :excluded, entry)
+    }
+  }
+}
+
+spec fn has_restored(rules: glob.Gitignore, before: Str, goal: Goal) -> Bool {
+  every request in goal.requests {
+    if request.aim is :restored {
+      follows_ordinary_rules(rules, OrdinaryRules(before, request.entry), goal)
+    }
+  }
+}
+
+spec fn has_kept_others(was: glob.Gitignore, now: glob.Gitignore, goal: Goal) -> Bool {
+  every entry in goal.inventory.entries {
+    goal.covers(entry)
+      or goal.needs_open(entry)
+      or now.ignores(entry.path, entry.is_folder()) == was.ignores(entry.path, entry.is_folder())
+  }
+}
+
+// The entries whose state the edit changes, or none if it fails a check.
+fn checked_changes(
+  before: Str,
+  after: Str,
+  take old_states: Survey,
+  restores: [Survey],
+  goal: Goal,
+) -> List<Entry>? {
+  proved require old_states.is_of_whole(before)
+  proved require ordinary.are_surveyed(goal.requests, before, restores)
+  claim if result is not none {
+    now = glob.parse_gitignore(after)
+    has_requested_states(now, goal)
+      and has_restored(now, before, goal)
+      and has_kept_others(glob.parse_gitignore(before), now, goal)
+      and kept_lines.are_kept(lines_of(before), lines_of(after), goal)
+  }
+
+  old_states.complete(before)
+  new_states = Survey(after, goal.inventory.entries, _ => true)
+  changed = changed_entries(old_states, new_states, goal)
+  is_acceptable = is_satisfied(new_states, goal)
+    and are_restored(new_states, restores, goal)
+    and keeps_others(changed, goal)
     and kept_lines.check(lines_of(before), lines_of(after), goal)
+  if is_acceptable { changed } else { none }
 }
 
-fn state(rules: glob.Gitignore, entry: Entry) -> State {
-  if rules.ignores(entry.path, entry.is_folder()) { :excluded } else { :synced }
-}
+fn is_satisfied(states: Survey, goal: Goal) -> Bool {
+  claim every list: Text {
+    if states.is_of_whole(list) {
+      result == has_requested_states(glob.parse_gitignore(list), goal)
+    }
+  }
 
-fn is_satisfied(text: Str, goal: Goal) -> Bool {
-  rules = glob.parse_gitignore(text)
   goal.inventory.entries.all(entry => {
     wanted = goal.requested_state(entry) else return true
-    state(rules, entry) == wanted
+    states.excludes(entry) == (wanted is :excluded)
   })
 }
 
-fn are_restored(before: Str, after: Str, goal: Goal) -> Bool {
-  rules = glob.parse_gitignore(after)
-  goal.requests.all(request => {
-    request.aim is not :restored or is_restored(rules, OrdinaryRules(before, request.entry), goal)
-  })
+fn are_restored(states: Survey, restores: [Survey], goal: Goal) -> Bool {
+  restores.all(restore => is_restored(states, restore, goal))
 }
 
 // The folder's ordinary rules in the old list decide all that the requests inside it leave alone.
-fn is_restored(after: glob.Gitignore, ordinary: OrdinaryRules, goal: Goal) -> Bool {
-  claim result == follows_ordinary_rules(after, ordinary, goal)
+fn is_restored(states: Survey, restore: Survey, goal: Goal) -> Bool {
+  claim every list: Text {
+    every ordinary: OrdinaryRules {
+      if states.is_of_whole(list) and ordinary.has_survey(restore) {
+        result == follows_ordinary_rules(glob.parse_gitignore(list), ordinary, goal)
+      }
+    }
+  }
 
-  folder = ordinary.folder
+  folder = restore.folder
   goal.inventory.covered_by(folder).all(entry => {
     // A subfolder that has to open for another request is checked with that request's path.
     goal.overrules(folder, entry)
       or (entry != folder and goal.needs_open(entry))
-      or after.ignores(entry.path, entry.is_folder()) == ordinary.excludes(entry)
+      or states.excludes(entry) == restore.excludes(entry)
   })
 }
 
 // Outside the requests, only a folder on the way to something that syncs may change.
-fn keeps_others(before: Str, after: Str, goal: Goal) -> Bool {
-  changed_entries(before, after, goal).all(
-    entry => goal.requested_state(entry) is not none
-      or goal.asks(:restored, entry)
-      or goal.needs_open(entry)
-  )
+fn keeps_others(changed: [Entry], goal: Goal) -> Bool {
+  changed.all(entry => goal.covers(entry) or goal.needs_open(entry))
 }
 
-fn changed_entries(before: Str, after: Str, goal: Goal) -> List<Entry> {
-  old_rules = glob.parse_gitignore(before)
-  new_rules = glob.parse_gitignore(after)
-  goal.inventory.entries.filter(entry => state(new_rules, entry) != state(old_rules, entry))
+fn changed_entries(before: Survey, after: Survey, goal: Goal) -> List<Entry> {
+  claim every old_list: Text {
+    every new_list: Text {
+      if before.is_of_whole(old_list) and after.is_of_whole(new_list) {
+        every entry in goal.inventory.entries {
+          was = glob.parse_gitignore(old_list).ignores(entry.path, entry.is_folder())
+          now = glob.parse_gitignore(new_list).ignores(entry.path, entry.is_folder())
+          result.has(entry) == (was != now)
+        }
+      }
+    }
+  }
+
+  parallel.filter(goal.inventory.entries, entry => after.excludes(entry) != before.excludes(entry))
 }

@@ -2,26 +2,39 @@ import random
 import ./cases { Case, Wish, folders_above, pick, random_case, random_path }
 import ./helpers { all_texts, goal_of, short_lines }
 
+fn survey_of(list: Str, goal: Goal) -> Survey { Survey(list, goal.inventory.entries, _ => true) }
+
+fn satisfies(list: Str, goal: Goal) -> Bool { is_satisfied(survey_of(list, goal), goal) }
+
+fn leaves_others(before: Str, after: Str, goal: Goal) -> Bool {
+  keeps_others(changed_entries(survey_of(before, goal), survey_of(after, goal), goal), goal)
+}
+
+fn accepts(before: Str, after: Str, goal: Goal) -> Bool {
+  restores = ordinary.surveys(before, goal)
+  checked_changes(before, after, survey_of(before, goal), restores, goal) is not none
+}
+
 test "the checks refuse an edit that does too little or too much" {
   goal = goal_of("a/b/x a/y c", "+a/b")
-  expect is_satisfied("/a/*\n!/a/b/", goal) and keeps_others("/a/", "/a/*\n!/a/b/", goal)
-  expect not is_satisfied(each("/a/\n!/a/b/", "x"), goal)
-  expect not keeps_others("/a/", each("", "/a/*\n!/a/b/\nc"), goal)
+  expect satisfies("/a/*\n!/a/b/", goal) and leaves_others("/a/", "/a/*\n!/a/b/", goal)
+  expect not satisfies(each("/a/\n!/a/b/", "x"), goal)
+  expect not leaves_others("/a/", each("", "/a/*\n!/a/b/\nc"), goal)
 }
 
 test "the checks refuse a restore that lets out too much or too little" {
   goal = goal_of("a/x a/y.key a/out/z b", "~a")
   list = "*.key\nout/\n*\n"
   opened = list + "!/a/\n!/a/**\n"
-  expect is_acceptable(list, opened + "/a/**/*.key\n/a/**/out/\n", goal)
-  expect not is_acceptable(list, opened + each("/a/**/*.key", "/a/**/out/", "/a/*"), goal)
-  expect not is_acceptable(list, opened + "/a/**/*.key\n/a/**/out/\n!b", goal)
+  expect accepts(list, opened + "/a/**/*.key\n/a/**/out/\n", goal)
+  expect not accepts(list, opened + each("/a/**/*.key", "/a/**/out/", "/a/*"), goal)
+  expect not accepts(list, opened + "/a/**/*.key\n/a/**/out/\n!b", goal)
 }
 
 test "an edit that loses a line is refused, though every file's state is right" {
   goal = goal_of("a/x.tmp b", "+a")
-  expect is_acceptable("/gone\n*.tmp\n", "/gone\n*.tmp\n!/a/*\n", goal)
-  expect not is_acceptable("/gone\n*.tmp\n", each("*.tmp\n!/a/*\n", "/gone\n"), goal)
+  expect accepts("/gone\n*.tmp\n", "/gone\n*.tmp\n!/a/*\n", goal)
+  expect not accepts("/gone\n*.tmp\n", each("*.tmp\n!/a/*\n", "/gone\n"), goal)
 }
 
 test "a request that's already satisfied leaves the text as it is" {

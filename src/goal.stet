@@ -186,6 +186,11 @@ pub fn Goal.asks(self, aim: Aim, entry: Entry) -> Bool {
   @requests.any(request => request.aim == aim and request.entry.covers(entry))
 }
 
+// Whether it was requested with any aim.
+pub fn Goal.covers(self, entry: Entry) -> Bool {
+  @requests.any(request => request.entry.covers(entry))
+}
+
 // Whether this very folder was given to --restore.
 pub fn Goal.restores(self, folder: Entry) -> Bool {
   @requests.any(request => request.aim is :restored and request.entry == folder)

@@ -190,6 +190,7 @@ fn split_lines(text: Str) -> List<Str> {
 
 // The entry itself and all that's inside it, with each folder before its contents.
 pub fn Inventory.covered_by(self, top: Entry) -> [Entry] {
+  from self
   claim every entry: Entry {
     result.has(entry) == (@entries.has(entry) and top.covers(entry))
   }

@@ -4,8 +4,9 @@
 // RuleList, so that the editor can check the planner against it.
 import glob
 import ./entry { Entry }
-import ./goal { Goal }
+import ./goal { Goal, Request }
 import ./kept_lines { excludes_contents, lines_of }
+import ./survey { Survey }
 
 // A list without one folder's blanket rules, such as /a/*, /a/** and * for a.
 pub type OrdinaryRules { pub readonly folder: Entry, pub readonly rules: glob.Gitignore }
@@ -45,4 +46,47 @@ fn OrdinaryRules.closes(self, step: Entry) -> Bool {
   @folder.covers(step)
     and step != @folder
     and @rules.last_match(step.path, step.is_folder()) is :ignored
+}
+
+pub spec fn OrdinaryRules.has_survey(self, found: Survey) -> Bool {
+  claim if result {
+    every entry: Entry { @hides(entry) == survey.hides(@rules, @folder, entry) }
+  }
+
+  @folder.is_folder() and found.folder == @folder and found.is_of(@rules)
+}
+
+// What each restored folder's ordinary rules say of all that's inventoried in it.
+pub fn surveys(list: Str, goal: Goal) -> List<Survey> {
+  claim are_surveyed(goal.requests, list, result)
+
+  var found = List<Survey>()
+  for done, request in goal.requests {
+    invariant are_surveyed(goal.requests[..done], list, found)
+
+    if request.aim is not :restored { continue }
+    ordinary = OrdinaryRules(list, request.entry)
+    found.push(
+      Survey.within(request.entry, ordinary.rules, goal.inventory.covered_by(request.entry))
+    )
+  }
+
+  found
+}
+
+// Whether there's a survey for each request to restore, and no other.
+pub spec fn are_surveyed(requests: [Request], list: Str, found: [Survey]) -> Bool {
+  (every request in requests {
+    request.aim is not :restored or any one in found { is_survey_for(one, request, list) }
+  })
+    and every one in found {
+      any request in requests {
+        request.aim is :restored and is_survey_for(one, request, list)
+      }
+    }
+}
+
+spec fn is_survey_for(found: Survey, request: Request, list: Str) -> Bool {
+  OrdinaryRules(list, request.entry) returns _
+    and OrdinaryRules(list, request.entry).has_survey(found)
 }

@@ -44,6 +44,7 @@ fn closes(rules: glob.Gitignore, folder: Entry, step: Entry) -> Bool {
 
 // Learns all the entries.
 pub fn Survey.within(folder: Entry, rules: glob.Gitignore, entries: [Entry]) -> Survey {
+  from entries
   claim result.folder == folder and result.is_of(rules)
 
   var survey = Survey { folder, entries, known: List.filled(entries.size, none) }
@@ -52,6 +53,7 @@ pub fn Survey.within(folder: Entry, rules: glob.Gitignore, entries: [Entry]) -> 
 }
 
 pub fn Survey.new(list: Str, entries: [Entry], is_wanted: pure fn(Entry) -> Bool) -> Survey {
+  from entries
   claim result.is_of_whole(list)
 
   var survey = Survey {
