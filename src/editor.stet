@@ -151,7 +151,7 @@ pub fn edit_list(text: Str, goal: Goal) -> Edit {
     return Edit { text, before, after: before, changed: [] }
   }
 
-  planned = planner.plan(before, goal)
+  planned = planner.plan(before, goal, old_states, restores)
   after = if goal.note is some(note) { planned.with_note(note, before) } else { planned }
   edited = after.text()
   changed = checked_changes(text, edited, old_states, restores, goal) else fail FailedCheck {}

@@ -1,6 +1,6 @@
 import random
 import ./cases { Case, Wish, folders_above, pick, random_case, random_path }
-import ./helpers { all_texts, goal_of, short_lines }
+import ./helpers { all_texts, goal_of, planned_text, short_lines }
 
 fn survey_of(list: Str, goal: Goal) -> Survey { Survey(list, goal.inventory.entries, _ => true) }
 
@@ -58,7 +58,7 @@ fn expect_the_rules_hold(case: Case, edit rng: random.Rng) {
   expect case.lost_lines(edited.text) == []
 
   // Asking again changes nothing.
-  expect planner.plan(RuleList.parse(edited.text), goal).text() == edited.text
+  expect planned_text(edited.text, goal) == edited.text
 
   // A path that's made later, outside the requests, is treated as before, even in a reopened
   // folder.

@@ -1,6 +1,10 @@
 import ./entry { Entry }
 import ./goal { Aim, Goal }
 import ./inventory { Inventory }
+import ./ordinary
+import ./planner
+import ./rule_list { RuleList }
+import ./survey { Survey }
 
 // Both arguments have spaces between their paths. "+a -b ~c" asks to sync a, to exclude b and to
 // restore c.
@@ -14,6 +18,12 @@ table aim_of(sign: u8) -> Aim {
   '+'  => :synced
   '~'  => :restored
   else => :excluded
+}
+
+// What the planner makes of a list, with none of the editor's checks.
+pub fn planned_text(list: Str, goal: Goal) -> Text {
+  states = Survey(list, goal.inventory.entries, entry => goal.covers(entry))
+  planner.plan(RuleList.parse(list), goal, states, ordinary.surveys(list, goal)).text()
 }
 
 // Every text that's made of 1 to `max_count` of the pieces.

@@ -37,11 +37,6 @@ pub fn OrdinaryRules.excludes(self, entry: Entry) -> Bool {
   entry.parents().any(parent => @closes(parent)) or @closes(entry)
 }
 
-// The same, unless a request inside the folder covers the entry or has to open it.
-pub fn OrdinaryRules.keeps_out(self, entry: Entry, goal: Goal) -> Bool {
-  @excludes(entry) and not goal.overrules(@folder, entry) and not goal.needs_open(entry)
-}
-
 fn OrdinaryRules.closes(self, step: Entry) -> Bool {
   @folder.covers(step)
     and step != @folder

@@ -3,12 +3,14 @@
 // A rule is only removed if it's in the way of a request, and could never match anything outside
 // that request. Any other rule in the way is overridden from just below it.
 import glob
+import parallel
 import ./entry { Entry }
 import ./goal { Goal }
 import ./ordinary { OrdinaryRules }
 import ./rule { Rule, State }
 import ./rule_list { Line, Match, RuleList }
 import ./subsequence
+import ./survey { Survey }
 
 // Whether the line keeps the entry from having the state, and could match nothing outside `top`.
 spec fn blocks(line: Line, entry: Entry, state: State, top: Entry) -> Bool {
@@ -56,7 +58,9 @@ spec fn only_loses(before: RuleList, after: RuleList, may_lose: fn(Line) -> Bool
   }
 }
 
-pub fn plan(original: RuleList, goal: Goal) -> RuleList {
+// `states` is what the original says of the requested paths, and `restores` has what each restored
+// folder's ordinary rules do.
+pub fn plan(original: RuleList, goal: Goal, states: Survey, restores: [Survey]) -> RuleList {
   spec staying = original.lines.filter(line => not may_change(line, goal))
 
   // So a wide rule is never removed, rewritten or moved. Nor is a comment, or a rule that matches
@@ -94,14 +98,14 @@ pub fn plan(original: RuleList, goal: Goal) -> RuleList {
     }
 
     if request.aim is :restored {
-      if needs_restoring(original.text(), indexed, goal, request.entry) {
+      if needs_restoring(states, restores, goal, request.entry) {
         restore(edit list, goal, request.entry)
       }
 
       continue
     }
 
-    sync(edit list, indexed, goal, request.entry)
+    sync(edit list, indexed, states, goal, request.entry)
     if goal.inventory.is_empty_folder(request.entry)
         and original.state(request.entry) is :excluded {
       admit_future_files(edit list, request.entry)
@@ -181,17 +185,26 @@ fn keeps_contents_out(line: Line, goal: Goal, folder: Entry) -> Bool {
 }
 
 // Syncs a requested path and what's inside it. The folders above it have to be open.
-fn sync(edit list: RuleList, original: glob.Gitignore, goal: Goal, top: Entry) {
+fn sync(edit list: RuleList, original: glob.Gitignore, states: Survey, goal: Goal, top: Entry) {
   claim only_loses(old list, list, line => blocks_sync(line, goal, top))
 
   set_state(edit list, top, :synced)
 
   // No edit here excludes anything, so an entry that's synced at any point stays so.
-  for entry in goal.inventory.covered_by(top) {
+  var rest = goal.inventory.covered_by(top)
+  loop {
     invariant only_loses(old list, list, line => blocks_sync(line, goal, top))
+    invariant every entry in rest { goal.inventory.covered_by(top).has(entry) }
 
-    if original.last_match(entry.path, entry.is_folder()) is not :ignored { continue }
-    if goal.asks(:excluded, entry) { continue }
+    next = parallel.find_where(rest, entry => {
+      states.excludes(entry)
+        and original.last_match(entry.path, entry.is_folder()) is :ignored
+        and not goal.asks(:excluded, entry)
+        and obstacle(list, entry, :synced) is not none
+    }) else return
+
+    entry = rest[next]
+    rest = rest[next + 1..]
     while obstacle(list, entry, :synced) is some(found) {
       if found.rule.is_confined_to(top) {
         list.remove(found.index)
@@ -213,17 +226,24 @@ fn admit_future_files(edit list: RuleList, folder: Entry) {
 
 // Whether restoring the folder would start to sync anything that exists, and that the requests
 // inside it don't keep out.
-fn needs_restoring(original: Str, indexed: glob.Gitignore, goal: Goal, top: Entry) -> Bool {
-  own = OrdinaryRules(original, top)
-  nested = goal.restored_folders()
-    .filter(folder => top.covers(folder) and folder != top)
-    .map(folder => OrdinaryRules(original, folder))
+fn needs_restoring(states: Survey, restores: [Survey], goal: Goal, top: Entry) -> Bool {
+  own = restores.first_where(ordinary => ordinary.folder == top)
+    else panic("each restored folder has a survey")
   goal.inventory.covered_by(top).any(entry => {
-    indexed.ignores(entry.path, entry.is_folder())
+    states.excludes(entry)
       and not own.excludes(entry)
       and not goal.asks(:excluded, entry)
-      and not nested.any(rules => rules.keeps_out(entry, goal))
+      and not restores.any(nested => top.covers(nested.folder) and keeps_out(nested, goal, entry))
   })
+}
+
+// Whether a restored folder's ordinary rules exclude the entry, and no request inside that folder
+// covers the entry or has to open it.
+fn keeps_out(ordinary: Survey, goal: Goal, entry: Entry) -> Bool {
+  ordinary.folder.covers(entry)
+    and ordinary.excludes(entry)
+    and not goal.overrules(ordinary.folder, entry)
+    and not goal.needs_open(entry)
 }
 
 // Syncs a folder, and leaves what's in it to its ordinary rules. The folders above it have to be

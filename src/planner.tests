@@ -1,10 +1,9 @@
-import ./helpers { goal_of }
+import ./helpers { goal_of, planned_text }
 import ./inventory { Inventory }
 
 // The lists here have spaces between their lines.
 fn planned(list: Str, files: Str, wishes: Str) -> Text {
-  edited = plan(RuleList.parse(list.replace(" ", "\n")), goal_of(files, wishes))
-  edited.text().lines().join(" ")
+  planned_text(list.replace(" ", "\n"), goal_of(files, wishes)).lines().join(" ")
 }
 
 test "an exclusion goes beside the rules for the nearest folder, or else at the end" {
@@ -29,14 +28,14 @@ test "a folder whose files are all excluded still needs a rule" {
 
 test "line endings and a byte order mark are kept" {
   goal = goal_of("a", "-a")
-  expect plan(RuleList.parse("\u{FEFF}x\r\ny  "), goal).text() == "\u{FEFF}x\r\ny  \r\n/a\r\n"
-  expect plan(RuleList.parse("x\r\ny\r"), goal).text() == "x\r\ny\r\n/a\r\n"
-  expect plan(RuleList.parse("!/a\n\u{FEFF}x\n"), goal).text() == "\u{FEFF}\u{FEFF}x\n/a\n"
+  expect planned_text("\u{FEFF}x\r\ny  ", goal) == "\u{FEFF}x\r\ny  \r\n/a\r\n"
+  expect planned_text("x\r\ny\r", goal) == "x\r\ny\r\n/a\r\n"
+  expect planned_text("!/a\n\u{FEFF}x\n", goal) == "\u{FEFF}\u{FEFF}x\n/a\n"
 }
 
 test "a name that ends in a carriage return keeps it" {
   goal = Goal(Inventory.parse("Icon\r\0"), [("Icon\r", :excluded)])
-  expect plan(RuleList.parse(""), goal).text() == "/Icon\r\r\n"
+  expect planned_text("", goal) == "/Icon\r\r\n"
 }
 
 test "an exclusion of just that file is removed, and a wider one is overridden" {
