@@ -13,8 +13,14 @@ import ./rule_list { RuleList }
 import ./survey { Survey }
 
 // `text` is what to save. The rest is for explaining it: `changed` has the entries whose state
-// changes.
-pub data Edit { text: Text, before: RuleList, after: RuleList, changed: List<Entry> }
+// changes, and `states` is what the text says of the requested paths.
+pub data Edit {
+  text: Text,
+  before: RuleList,
+  after: RuleList,
+  changed: List<Entry>,
+  states: Survey,
+}
 
 // The planner's edit was wrong, which is a bug.
 pub data FailedCheck {}
@@ -49,6 +55,7 @@ spec fn follows_ordinary_rules(rules: glob.Gitignore, ordinary: OrdinaryRules, g
 }
 
 pub fn edit_list(text: Str, goal: Goal) -> Edit {
+  from goal
   spec was = glob.parse_gitignore(text)
 
   // Each requested path ends up as requested.
@@ -148,13 +155,17 @@ pub fn edit_list(text: Str, goal: Goal) -> Edit {
   var old_states = Survey(text, goal.inventory.entries, entry => goal.covers(entry))
   restores = ordinary.surveys(text, goal)
   if is_satisfied(old_states, goal) and are_restored(old_states, restores, goal) {
-    return Edit { text, before, after: before, changed: [] }
+    return Edit { text, before, after: before, changed: [], states: old_states }
   }
 
   planned = planner.plan(before, goal, old_states, restores)
   after = if goal.note is some(note) { planned.with_note(note, before) } else { planned }
   edited = after.text()
-  changed = checked_changes(text, edited, old_states, restores, goal) else fail FailedCheck {}
+
+  old_states.complete(text)
+  new_states = Survey(edited, goal.inventory.entries, _ => true)
+  changed = checked_changes(text, edited, old_states, new_states, restores, goal)
+    else fail FailedCheck {}
   prove every file in goal.inventory.entries {
     if not file.is_folder() and is_asked(goal, :restored, file) {
       is_asked(goal, :synced, file)
@@ -167,7 +178,7 @@ pub fn edit_list(text: Str, goal: Goal) -> Edit {
     innermost_restore_decides(goal, file)
   }
 
-  Edit { text: edited, before, after, changed }
+  Edit { text: edited, before, after, changed, states: new_states }
 }
 
 // Of the requests that cover a file, the one with the longest path has no other inside it that
@@ -205,11 +216,13 @@ spec fn has_restored(rules: glob.Gitignore, before: Str, goal: Goal) -> Bool {
   }
 }
 
+spec fn differ_on(was: glob.Gitignore, now: glob.Gitignore, entry: Entry) -> Bool {
+  now.ignores(entry.path, entry.is_folder()) != was.ignores(entry.path, entry.is_folder())
+}
+
 spec fn has_kept_others(was: glob.Gitignore, now: glob.Gitignore, goal: Goal) -> Bool {
   every entry in goal.inventory.entries {
-    goal.covers(entry)
-      or goal.needs_open(entry)
-      or now.ignores(entry.path, entry.is_folder()) == was.ignores(entry.path, entry.is_folder())
+    goal.covers(entry) or goal.needs_open(entry) or not differ_on(was, now, entry)
   }
 }
 
@@ -217,11 +230,13 @@ spec fn has_kept_others(was: glob.Gitignore, now: glob.Gitignore, goal: Goal) ->
 fn checked_changes(
   before: Str,
   after: Str,
-  take old_states: Survey,
+  old_states: Survey,
+  new_states: Survey,
   restores: [Survey],
   goal: Goal,
 ) -> List<Entry>? {
-  proved require old_states.is_of_whole(before)
+  proved require old_states.is_of_whole(glob.parse_gitignore(before))
+  proved require new_states.is_of_whole(glob.parse_gitignore(after))
   proved require ordinary.are_surveyed(goal.requests, before, restores)
   claim if result is not none {
     now = glob.parse_gitignore(after)
@@ -231,8 +246,6 @@ fn checked_changes(
       and kept_lines.are_kept(lines_of(before), lines_of(after), goal)
   }
 
-  old_states.complete(before)
-  new_states = Survey(after, goal.inventory.entries, _ => true)
   changed = changed_entries(old_states, new_states, goal)
   is_acceptable = is_satisfied(new_states, goal)
     and are_restored(new_states, restores, goal)
@@ -242,10 +255,8 @@ fn checked_changes(
 }
 
 fn is_satisfied(states: Survey, goal: Goal) -> Bool {
-  claim every list: Text {
-    if states.is_of_whole(list) {
-      result == has_requested_states(glob.parse_gitignore(list), goal)
-    }
+  claim every rules: glob.Gitignore {
+    if states.is_of_whole(rules) { result == has_requested_states(rules, goal) }
   }
 
   goal.inventory.entries.all(entry => {
@@ -260,10 +271,10 @@ fn are_restored(states: Survey, restores: [Survey], goal: Goal) -> Bool {
 
 // The folder's ordinary rules in the old list decide all that the requests inside it leave alone.
 fn is_restored(states: Survey, restore: Survey, goal: Goal) -> Bool {
-  claim every list: Text {
+  claim every rules: glob.Gitignore {
     every ordinary: OrdinaryRules {
-      if states.is_of_whole(list) and ordinary.has_survey(restore) {
-        result == follows_ordinary_rules(glob.parse_gitignore(list), ordinary, goal)
+      if states.is_of_whole(rules) and ordinary.has_survey(restore) {
+        result == follows_ordinary_rules(rules, ordinary, goal)
       }
     }
   }
@@ -283,14 +294,10 @@ fn keeps_others(changed: [Entry], goal: Goal) -> Bool {
 }
 
 fn changed_entries(before: Survey, after: Survey, goal: Goal) -> List<Entry> {
-  claim every old_list: Text {
-    every new_list: Text {
-      if before.is_of_whole(old_list) and after.is_of_whole(new_list) {
-        every entry in goal.inventory.entries {
-          was = glob.parse_gitignore(old_list).ignores(entry.path, entry.is_folder())
-          now = glob.parse_gitignore(new_list).ignores(entry.path, entry.is_folder())
-          result.has(entry) == (was != now)
-        }
+  claim every was: glob.Gitignore {
+    every now: glob.Gitignore {
+      if before.is_of_whole(was) and after.is_of_whole(now) {
+        every entry in goal.inventory.entries { result.has(entry) == differ_on(was, now, entry) }
       }
     }
   }

@@ -12,7 +12,8 @@ fn leaves_others(before: Str, after: Str, goal: Goal) -> Bool {
 
 fn accepts(before: Str, after: Str, goal: Goal) -> Bool {
   restores = ordinary.surveys(before, goal)
-  checked_changes(before, after, survey_of(before, goal), restores, goal) is not none
+  checked_changes(before, after, survey_of(before, goal), survey_of(after, goal), restores, goal)
+    is not none
 }
 
 test "the checks refuse an edit that does too little or too much" {

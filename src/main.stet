@@ -156,6 +156,7 @@ spec fn is_checked(change: Edit, contents: [u8], goal: Goal) -> Bool {
 }
 
 fn edit_contents(contents: [u8], goal: Goal) -> Edit {
+  from goal
   claim if succeeds { is_checked(result, contents, goal) }
 
   editor.edit_list(decode_list(contents), goal)

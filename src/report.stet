@@ -1,5 +1,6 @@
 // Tells the user what changed in the list, and which rule now decides each requested path.
 import glob
+import parallel
 import printf
 import ./editor { Edit }
 import ./entry { Entry }
@@ -89,7 +90,7 @@ fn explain(change: Edit, goal: Goal, request: Request) -> List<Text> {
   }
 
   if request.aim is :restored {
-    lines.append(exclusions(change.after, goal.inventory.covered_by(top)))
+    lines.append(exclusions(change, goal.inventory.covered_by(top)))
   }
 
   if request.is_missing and not top.is_folder() {
@@ -105,10 +106,10 @@ fn count_files(entries: [Entry]) -> Int { entries.count(entry => not entry.is_fo
 data Excluded { path: Str, files: Int }
 
 // How many files each rule excludes, in line order. `entries` are an open folder's, in their order.
-fn exclusions(list: RuleList, entries: [Entry]) -> List<Text> {
+fn exclusions(change: Edit, entries: [Entry]) -> List<Text> {
   claim every line in result { not line.starts_with("  taken as") }
 
-  rules = read_lines(list.lines)
+  list = change.after
   var outermost = List<Excluded>()
   for entry in entries {
     files = if entry.is_folder() { 0 } else { 1 }
@@ -118,7 +119,7 @@ fn exclusions(list: RuleList, entries: [Entry]) -> List<Text> {
         and last.path.ends_with("/")
         and entry.path.starts_with(last.path) {
       outermost[outermost.size - 1].files += files
-    } else if rules.last_match(entry.path, entry.is_folder()) is :ignored {
+    } else if change.states.excludes(entry) {
       outermost.push(Excluded { path: entry.path, files })
     }
   }
@@ -142,10 +143,11 @@ fn files_by_last_match(lines: [Line], edit excluded: [Excluded]) -> List<Int> {
 
   middle = lines.size / 2
   later_rules = read_lines(lines[middle..])
+  verdicts =
+    parallel.map(excluded, item => later_rules.last_match(item.path, item.path.ends_with("/")))
   var split = 0
-  for index in 0..excluded.size {
-    path = excluded[index].path
-    if later_rules.last_match(path, path.ends_with("/")) is :unmatched {
+  for index, verdict in verdicts {
+    if verdict is :unmatched {
       excluded.swap(split, index)
       split += 1
     }

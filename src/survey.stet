@@ -19,8 +19,11 @@ pub spec fn Survey.is_of(self, rules: glob.Gitignore) -> Bool {
   are_right(@known, @entries, rules, @folder)
 }
 
-pub spec fn Survey.is_of_whole(self, list: Str) -> Bool {
-  @folder.path == "" and @is_of(glob.parse_gitignore(list))
+// The same, for rules that apply everywhere, as they do in the library's `ignores`.
+pub spec fn Survey.is_of_whole(self, rules: glob.Gitignore) -> Bool {
+  @is_of(rules) and every entry: Entry {
+    hides(rules, @folder, entry) == rules.ignores(entry.path, entry.is_folder())
+  }
 }
 
 spec fn are_right(known: [Bool?], entries: [Entry], rules: glob.Gitignore, folder: Entry) -> Bool {
@@ -54,21 +57,25 @@ pub fn Survey.within(folder: Entry, rules: glob.Gitignore, entries: [Entry]) -> 
 
 pub fn Survey.new(list: Str, entries: [Entry], is_wanted: pure fn(Entry) -> Bool) -> Survey {
   from entries
-  claim result.is_of_whole(list)
+  claim result.is_of_whole(glob.parse_gitignore(list))
 
-  var survey = Survey {
-    folder: Entry { path: "" },
-    entries,
-    known: List.filled(entries.size, none),
+  everywhere = Entry { path: "" }
+  rules = glob.parse_gitignore(list)
+  prove every entry: Entry {
+    hides(rules, everywhere, entry) == rules.ignores(entry.path, entry.is_folder())
+  } by {
+    library_agrees(list, entry)
   }
 
-  survey.learn(glob.parse_gitignore(list), is_wanted)
+  var survey = Survey { folder: everywhere, entries, known: List.filled(entries.size, none) }
+  survey.learn(rules, is_wanted)
   survey
 }
 
 // Learns the entries that weren't wanted at first.
 pub fn Survey.complete(edit self, list: Str) {
-  claim if (old self).is_of_whole(list) { @is_of_whole(list) }
+  spec rules = glob.parse_gitignore(list)
+  claim if (old self).is_of_whole(rules) { @is_of_whole(rules) }
 
   @learn(glob.parse_gitignore(list), _ => true)
 }
@@ -77,14 +84,6 @@ pub fn Survey.complete(edit self, list: Str) {
 pub fn Survey.excludes(self, entry: Entry) -> Bool {
   claim every rules: glob.Gitignore {
     if @is_of(rules) { result == hides(rules, @folder, entry) }
-  }
-
-  claim every list: Text {
-    if @is_of_whole(list) {
-      result == glob.parse_gitignore(list).ignores(entry.path, entry.is_folder())
-    }
-  } by {
-    library_agrees(list, entry)
   }
 
   index = @entries.partition_point(other => other.path < entry.path)
