@@ -56,9 +56,7 @@ pub fn surveys(list: Str, goal: Goal) -> List<Survey> {
   claim are_surveyed(goal.requests, list, result)
 
   var found = List<Survey>()
-  for done, request in goal.requests {
-    invariant are_surveyed(goal.requests[..done], list, found)
-
+  for request in goal.requests {
     if request.aim is not :restored { continue }
     ordinary = OrdinaryRules(list, request.entry)
     found.push(

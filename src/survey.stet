@@ -100,6 +100,8 @@ proof fn library_agrees(list: Str, entry: Entry) {
   is_closed = closes(rules, Entry { path: "" }, entry)
   if entry.parent() is some(parent) {
     library_agrees(list, parent)
+
+    // The library's own claims give this step from a folder to what's directly in it.
     prove rules.ignores(entry.path, entry.is_folder())
       == (is_closed or rules.ignores(parent.path, true))
   } else {
@@ -125,13 +127,9 @@ fn learn_chunk(
 ) {
   claim if are_right(old known, entries, rules, folder) { are_right(known, entries, rules, folder) }
 
-  // The rules leave open each folder above `reached`, and exclude it if it `is_closed`.
   var reached = Entry { path: "" }, is_closed = false
   for index, entry in entries {
-    invariant if are_right(old known, entries, rules, folder) {
-      are_right(known, entries, rules, folder)
-    }
-
+    // So the folders above `reached` needn't be tried again.
     invariant is_reachable(rules, folder, reached.path)
     invariant if is_closed { closes(rules, folder, reached) }
 
