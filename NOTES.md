@@ -1,7 +1,9 @@
 # Notes
 
 ## Open questions
-None.
+- Is it right that an exception moves a reopened folder's rule even if a later rule cancels it, as
+  under `/a/`, `!*.md`, `*.md`? It could match in the folder, so for now it does. The same files
+  sync either way.
 
 ## Rules that must always hold
 1. Every path that I ask for ends up as I asked.
@@ -54,9 +56,9 @@ None.
 - A new rule that has nothing to override goes below the last rule that names the most folders in
   its path, or else at the end.
 - A reopened folder gets a rule such as `/a/*`, unless one such as `*` already serves. Either has to
-  be below every exception that could match something else directly in the folder, even one that a
-  later rule cancels. An exception doesn't count if its last name has no wildcard, and is that of a
-  path to sync or restore there, or of a folder on the way to one.
+  be below every exception that could match something else directly in the folder. An exception
+  doesn't count if its last name has no wildcard, and is that of a path to sync or restore there, or
+  of a folder on the way to one.
 - Syncing a folder only overrides the rules that exclude something in it today. Each exception also
   covers the later files that it matches. An empty folder that's requested and starts to sync also
   overrides a rule such as `*`, which would keep everything out of it.

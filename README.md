@@ -55,16 +55,45 @@ that names just a parent that has to be reopened is **narrowed** to that folder'
 listed as removed if the rule for the contents is on another line.) Any other stays, and a rule that
 overrides it is **inserted** below it.
 
+**The rest of a reopened parent stays private,** including files that are made later or that the
+inventory leaves out. So the rule for its contents goes below any exception that could match
+something else directly in it. Under `/private/` and `!*.md`, `--sync private/a.txt` saves `!*.md`,
+`/private/*` and `!/private/a.txt`.
+
 The exit code is 0 on success, 1 for a refused request, 2 for a bad command line or a file that
 can't be read or saved, and 3 if the edit failed the check below, which would be a bug. If the
 report can't be printed, it's 101, or 141 for a closed pipe, and the list has already been saved.
 
-A million files under 1,000 rules take 1 to 15 seconds, and about 200 MB. The time grows with files
-times rules, so hundreds of requests at once against that many files take minutes. The rules that a
-run adds count too: syncing 2,000 files, each in its own excluded folder, takes about 25 seconds.
-Restoring a folder of a million files takes 1 to 5 seconds. But each restore that overrides a
-blanket rule may repeat all 1,000 rules, so 30 of those at once take 40 seconds, and 100 take many
-minutes.
+## How long it takes
+
+A million files under 1,000 rules take 1 to 15 seconds on four cores, and up to 250 MB, whether you
+sync, exclude or restore.
+
+**Some shapes of rule take longer.** Most rules are passed over by a name's first or last character,
+but one that ends in a star, or in the extension that all the files have, may be tried on every
+file. The checks below do that twice, for the old list and the new. A hundred such rules take 3 to 4
+seconds, and 1,000 took these times, on a million files like `proj/p1/src/f1.js`:
+
+| 1,000 rules like | `--exclude proj/p1` |
+|-|-|
+| `*.e1` or `/proj/p1/build/` | 1 s |
+| `/proj/p1/src/f1.js` | 7 s |
+| `**/name1/*` | 14 s |
+| `**/name1/**` | 17 s |
+| `*name1*` | 19 s |
+| `*.e1.*` | 22 s |
+| `/proj/p1/x/**` | 24 s |
+| `/proj/p1/*.js` | 28 s |
+| `/proj/p1/build/*` | 33 s |
+
+Under `*` and 1,000 rules like `*name1*`, syncing all of `proj` took 25 seconds, and restoring it 28.
+A `**` costs more on a deeper path. With each file seven folders down, 1,000 rules like
+`**/name1/**` took 42 seconds for an exclusion, and 51 for a restore. On one core, expect three or
+four times as long.
+
+The rules that a run adds count too: syncing 2,000 of a million files, each in its own excluded
+folder, takes about 10 seconds. Each restore that overrides a blanket rule may repeat all 1,000
+rules, so 30 of those at once take 3 seconds, and 100 about 25.
 
 ## Restoring a folder
 
@@ -137,8 +166,8 @@ above them. A file that's made later, or that the inventory leaves out, isn't co
 trust Stet's library to read the command line, match gitignore patterns, and read and save files.
 
 **Checked on every run.** It's proved that an edit is saved only if it passes these four checks.
-It isn't proved that such an edit is always found, and REVIEWS.md has a case where it isn't: a
-restore inside another. The run then exits with 3 and saves nothing.
+It isn't proved that such an edit is always found. If it isn't, the run exits with 3 and saves
+nothing.
 
 - Each path to sync or exclude ends up as requested, with all that's inside it. An exclusion wins
   inside a folder to sync.
@@ -186,7 +215,9 @@ restore inside another. The run then exits with 3 and saves nothing.
   happens to files that are made later.
 - That later files in a restored folder follow its ordinary rules. That's compared with a separate
   model and with git on random lists, and repeating a rule is tried on some 100,000 short lines.
-  With one restore inside another, a later file can be wrongly kept out (see REVIEWS.md).
+  That the innermost of several restored folders decides is compared with the model too.
+- That reopening a parent lets out nothing that's made later or left out of the inventory. That's
+  tried on random lists, with the model and with git.
 - That a rule that's removed couldn't have matched anything but a requested path, what's in it, or
   one folder above it. That's tried on some 66,000 short lines.
 - That a note goes nowhere else. On random cases, the list has to be the one from a run without the

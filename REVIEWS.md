@@ -1,5 +1,8 @@
 # Reviews
 
+Each review describes the program as it was then. Bugs 1 to 4 and gap 1 have since been mended,
+though README.md lists the shapes of rule that are still slow by the thousand.
+
 ## 2027-01-08, at 99625f3
 
 I found two bugs, both in `--restore`. Neither lost data or let an excluded file sync.
