@@ -86,8 +86,8 @@ seconds, and 1,000 took these times, on a million files like `proj/p1/src/f1.js`
 | `/proj/p1/*.js` | 28 s |
 | `/proj/p1/build/*` | 33 s |
 
-Under `*` and 1,000 rules like `*name1*`, syncing all of `proj` took 25 seconds, and restoring it 28.
-A `**` costs more on a deeper path. With each file seven folders down, 1,000 rules like
+Under `*` and 1,000 rules like `*name1*`, syncing all of `proj` took 25 seconds, and restoring it
+took 28. A `**` costs more on a deeper path. With each file seven folders down, 1,000 rules like
 `**/name1/**` took 42 seconds for an exclusion, and 51 for a restore. On one core, expect three or
 four times as long.
 
