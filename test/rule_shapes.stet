@@ -23,9 +23,9 @@ table Run         | above: Str | below: Str {
 fn Run.command(self) -> Command {
   program = Env.get("PROGRAM") else panic("PROGRAM isn't set")
   match self {
-    :exclude => "{program} list files --exclude top/p1"
-    :sync_again | :sync_buried => "{program} list files --sync top"
-    :restore_blanket | :restore_closed => "{program} list files --restore top"
+    :exclude => "{program} list files -n --exclude top/p1"
+    :sync_again | :sync_buried => "{program} list files -n --sync top"
+    :restore_blanket | :restore_closed => "{program} list files -n --restore top"
   }
 }
 
