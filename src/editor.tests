@@ -10,7 +10,7 @@ fn leaves_others(before: Str, after: Str, goal: Goal) -> Bool {
   keeps_others(changed_entries(survey_of(before, goal), survey_of(after, goal), goal), goal)
 }
 
-fn accepts(before: Str, after: Str, goal: Goal) -> Bool {
+fn passes_checks(before: Str, after: Str, goal: Goal) -> Bool {
   restores = ordinary.surveys(before, goal)
   checked_changes(before, after, survey_of(before, goal), survey_of(after, goal), restores, goal)
     is not none
@@ -27,15 +27,15 @@ test "the checks refuse a restore that lets out too much or too little" {
   goal = goal_of("a/x a/y.key a/out/z b", "~a")
   list = "*.key\nout/\n*\n"
   opened = list + "!/a/\n!/a/**\n"
-  expect accepts(list, opened + "/a/**/*.key\n/a/**/out/\n", goal)
-  expect not accepts(list, opened + each("/a/**/*.key", "/a/**/out/", "/a/*"), goal)
-  expect not accepts(list, opened + "/a/**/*.key\n/a/**/out/\n!b", goal)
+  expect passes_checks(list, opened + "/a/**/*.key\n/a/**/out/\n", goal)
+  expect not passes_checks(list, opened + each("/a/**/*.key", "/a/**/out/", "/a/*"), goal)
+  expect not passes_checks(list, opened + "/a/**/*.key\n/a/**/out/\n!b", goal)
 }
 
 test "an edit that loses a line is refused, though every file's state is right" {
   goal = goal_of("a/x.tmp b", "+a")
-  expect accepts("/gone\n*.tmp\n", "/gone\n*.tmp\n!/a/*\n", goal)
-  expect not accepts("/gone\n*.tmp\n", each("*.tmp\n!/a/*\n", "/gone\n"), goal)
+  expect passes_checks("/gone\n*.tmp\n", "/gone\n*.tmp\n!/a/*\n", goal)
+  expect not passes_checks("/gone\n*.tmp\n", each("*.tmp\n!/a/*\n", "/gone\n"), goal)
 }
 
 test "a request that's already satisfied leaves the text as it is" {

@@ -3,13 +3,19 @@ import ./goal { Aim, Goal }
 import ./inventory { Inventory }
 import ./ordinary
 import ./planner
+import ./rule { Rule }
 import ./rule_list { RuleList }
 import ./survey { Survey }
+
+// To fit a list or an inventory on one line, the tests write it with spaces between its lines.
+pub fn as_lines(spaced: Str) -> Text { spaced.replace(" ", "\n") }
+
+pub fn rule_of(text: Str) -> Rule { Rule.parse(text) else panic("not a rule") }
 
 // Both arguments have spaces between their paths. "+a -b ~c" asks to sync a, to exclude b and to
 // restore c.
 pub fn goal_of(files: Str, wishes: Str, allow_missing: Bool = false) -> Goal {
-  Goal(Inventory.parse(files.replace(" ", "\n")), wishes.words().map(wish_of), allow_missing)
+  Goal(Inventory.parse(as_lines(files)), wishes.words().map(wish_of), allow_missing)
 }
 
 fn wish_of(word: Str) -> (Text, Aim) { (word[1..], aim_of(word[0])) }

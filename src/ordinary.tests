@@ -1,6 +1,7 @@
-// The lists here have spaces between their lines.
+import ./helpers { as_lines }
+
 fn excludes(list: Str, folder: Str, path: Str) -> Bool {
-  OrdinaryRules(list.replace(" ", "\n"), Entry.parse(folder)).excludes(Entry.parse(path))
+  OrdinaryRules(as_lines(list), Entry.parse(folder)).excludes(Entry.parse(path))
 }
 
 test "a blanket rule excludes nothing in its folder, at any depth" {

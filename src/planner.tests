@@ -1,9 +1,9 @@
-import ./helpers { goal_of, planned_text }
+import ./helpers { as_lines, goal_of, planned_text }
 import ./inventory { Inventory }
 
 // The lists here have spaces between their lines.
 fn planned(list: Str, files: Str, wishes: Str) -> Text {
-  planned_text(list.replace(" ", "\n"), goal_of(files, wishes)).lines().join(" ")
+  planned_text(as_lines(list), goal_of(files, wishes)).lines().join(" ")
 }
 
 test "an exclusion goes beside the rules for the nearest folder, or else at the end" {
@@ -96,12 +96,12 @@ test "a later file stays excluded, unless an exception below its rule matches it
     ("/a/** *.key", true),
     ("*.key /a/**", false),  // Only existing files are protected.
   )
-  edited = planned(list, "a/b/x.tmp", "+a/b").replace(" ", "\n")
+  edited = as_lines(planned(list, "a/b/x.tmp", "+a/b"))
   expect glob.parse_gitignore(edited).ignores("a/b/later.key", false) == is_excluded
 }
 
 test "the keys in a folder to sync go with it, unless they're kept out as README.md says" {
-  edited = planned("*.key", "a/old.key a/x", "+a").replace(" ", "\n")
+  edited = as_lines(planned("*.key", "a/old.key a/x", "+a"))
   key = each("a/old.key", "a/later.key")
   expect not glob.parse_gitignore(edited).ignores(key, false)
   expect glob.parse_gitignore("{edited}\n*.key").ignores(key, false)
@@ -182,7 +182,7 @@ test "a repeat of the inner folder's blanket rule is overridden, even if it matc
   edited = planned("**/app/cache/* *", files, "~app ~app/cache")
   expect edited == "**/app/cache/* * !/app/ !/app/** /app/**/app/cache/* !/app/cache/**"
 
-  rules = glob.parse_gitignore(edited.replace(" ", "\n"))
+  rules = glob.parse_gitignore(as_lines(edited))
   expect not rules.ignores("app/cache/old/app/cache/y", false)
   expect rules.ignores("app/z/app/cache/y", false)
 }

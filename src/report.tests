@@ -1,13 +1,13 @@
 import random
 import ./cases { Case, random_case }
 import ./editor
-import ./helpers { goal_of }
+import ./helpers { as_lines, goal_of }
 import ./note { Note }
 import ./report_model { expect_true_report, noted }
 
 fn report(list: Str, files: Str, wishes: Str) -> Text {
   goal = goal_of(files, wishes)
-  describe(editor.edit_list(list.replace(" ", "\n"), goal), goal, false).trim_suffix("\n")
+  describe(editor.edit_list(as_lines(list), goal), goal, false).trim_suffix("\n")
 }
 
 test "each kind of edit is listed, and rules are given by their new line numbers" {

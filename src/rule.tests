@@ -1,13 +1,11 @@
-import ./helpers { all_texts, short_entries, short_lines }
-
-fn rule(text: Str) -> Rule { Rule.parse(text) else panic("not a rule") }
+import ./helpers { all_texts, rule_of, short_entries, short_lines }
 
 test "a rule is confined to a path only if it can match nothing else" {
   folder = Entry.parse("a/b/")
-  expect rule(each("a/b", "/a/b/", "!/a/b/*.o", "a/b/**/c", `/a/\b`)).is_confined_to(folder)
-  expect not rule(each("b", "b/", "/a/b*", "/a/bc", "/a/", "*/b/c", "**/a/b"))
+  expect rule_of(each("a/b", "/a/b/", "!/a/b/*.o", "a/b/**/c", `/a/\b`)).is_confined_to(folder)
+  expect not rule_of(each("b", "b/", "/a/b*", "/a/bc", "/a/", "*/b/c", "**/a/b"))
     .is_confined_to(folder)
-  expect not rule("a").is_confined_to(Entry.parse("a"))
+  expect not rule_of("a").is_confined_to(Entry.parse("a"))
 }
 
 test "an exact rule matches its own path, and no other" {
@@ -71,7 +69,7 @@ test "a short rule may match in a folder just if some name there matches it" {
 }
 
 fn repeats(text: Str, folder: Str) -> Text {
-  rule(text).repeated_within(Entry.parse(folder)).map(repeat => repeat.text).join(" ")
+  rule_of(text).repeated_within(Entry.parse(folder)).map(repeat => repeat.text).join(" ")
 }
 
 test "a rule is repeated in a folder with what's left of its pattern" {

@@ -1,4 +1,5 @@
 import glob
+import ./helpers { rule_of }
 
 fn deciding_rule(list: Str, path: Str) -> Text? {
   RuleList.parse(list).decider(Entry.parse(path))?.rule.text
@@ -14,8 +15,6 @@ test "an excluded folder hides everything inside it" {
   expect deciding_rule("a/\nb/\n!keep\n", "a/b/keep") == "a/"
   expect deciding_rule("a/\n", "a") is none
 }
-
-fn rule_of(text: Str) -> Rule { Rule.parse(text) else panic("not a rule") }
 
 test "a note goes once above each group of added or narrowed lines" {
   original = RuleList.parse("/a/\n/gone\n/b/\n# why\n/c/\nz\n")
