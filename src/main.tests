@@ -1,5 +1,5 @@
-// These tests run the real main on a simulated machine. They cover the command line and saving.
-// Each other subject has a file in command/, which uses the helpers here.
+// These tests run the real main on a simulated machine. They cover plain runs, the command line
+// and saving. Each other subject has a file in command/, which uses the helpers here.
 import random
 import server/scenarios {
   CommandResult, check_all_or_nothing, check_concurrent, read_file, run_command, write_file,
@@ -40,6 +40,44 @@ test "the list is edited in place, and each request is explained in order" with 
       """
     expect run_command("list files -x notes.txt --sync archive/2019") == CommandResult { stdout }
     expect read_file("list") == "# Old work\n/archive/*\n!/archive/2019/\n*.tmp\n/notes.txt\n"
+  })
+}
+
+test "the inventory can be piped in from find -print0" with scenarios {
+  with_tool(() => {
+    write_file("list", "*.log\n!/a.log\nold/\n")
+    stdout = """
+      Changed the list:
+        removed old line 2: !/a.log
+
+      a.log is now excluded
+        decided by line 1: *.log
+
+      old/x is already excluded
+        hidden inside old/, which is excluded by line 2: old/
+
+      """
+    expect run_command("list - --exclude a.log --exclude old/x", input: "./a.log\0./old/x\0")
+      == CommandResult { stdout }
+    expect read_file("list") == "*.log\nold/\n"
+  })
+}
+
+test "an empty folder that starts to sync is opened to later files" with scenarios {
+  with_tool(() => {
+    write_file("list", "*\n*.key\n")
+    write_file("files", "inbox/\nz\n")
+    stdout = """
+      Changed the list:
+        added line 2: !/inbox/
+        added line 3: !/inbox/**
+
+      inbox/ now syncs (0 of 0 files changed)
+        decided by line 2: !/inbox/
+
+      """
+    expect run_command("list files --sync inbox") == CommandResult { stdout }
+    expect read_file("list") == "*\n!/inbox/\n!/inbox/**\n*.key\n"
   })
 }
 

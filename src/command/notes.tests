@@ -157,6 +157,26 @@ test "no line of a pasted note becomes a rule" with scenarios {
   })
 }
 
+test "a note stays with its rule, in the middle of the list" with scenarios {
+  with_tool(() => {
+    write_file("list", "/photos/*.tmp\n*.iso\n")
+    write_file("files", "photos/[raw]*/a.cr2\nphotos/r1/a.jpg\n")
+    stdout = """
+      Changed the list:
+        added line 2: # Too big:
+        added line 3: # *.jpg
+        added line 4: /photos/\\[raw]\\*/
+
+      photos/[raw]*/ is now excluded (1 of 1 file changed)
+        decided by line 4: /photos/\\[raw]\\*/
+
+      """
+    expect run_command("list files --exclude 'photos/[raw]*' --note 'Too big:\n*.jpg'")
+      == CommandResult { stdout }
+    expect read_file("list") == "/photos/*.tmp\n# Too big:\n# *.jpg\n/photos/\\[raw]\\*/\n*.iso\n"
+  })
+}
+
 test "a note is saved as it's given, but can't control the terminal" with scenarios {
   with_tool(() => {
     result = run_command("list files -x notes.txt '--note=-\u{1B}[2J '")

@@ -27,6 +27,17 @@ test "each refusal says what's wrong" with scenarios {
   })
 }
 
+test "keeping one file of a folder to exclude is said to take a second run" with scenarios {
+  with_tool(() => {
+    write_file("list", "*.tmp\n")
+    write_file("files", "docs/a.md\ndocs/b.md\n")
+    message = "docs/a.md can't sync while docs/ is excluded (to keep only that, exclude the folder "
+      + "first, and sync it in a second run)"
+    expect run_command("list files --exclude docs --sync docs/a.md") == error(1, message)
+    expect read_file("list") == "*.tmp\n"
+  })
+}
+
 test "a restore is refused for a file, or under another kind of request" with scenarios {
   with_tool(() => {
     expect run_command("list files --restore notes.txt")

@@ -78,6 +78,26 @@ test "a reopened folder's rule goes below an exception for later files" with sce
   })
 }
 
+test "an exception moves that rule even if a later rule cancels it" with scenarios {
+  with_tool(() => {
+    write_file("list", "/a/\n!*.md\n*.md\n")
+    write_file("files", "a/x\na/y\n")
+    stdout = """
+      Changed the list:
+        removed old line 1: /a/
+        added line 2: /a/*
+        added line 3: !/a/x
+
+      a/x now syncs
+        decided by line 3: !/a/x
+        reopened its parent a/
+
+      """
+    expect run_command("list files --sync a/x") == CommandResult { stdout }
+    expect read_file("list") == "!*.md\n/a/*\n!/a/x\n*.md\n"
+  })
+}
+
 test "an exception for nothing else in a reopened folder moves nothing" with scenarios {
   with_tool(() => {
     write_file("list", "/private/\n!/private/a.txt\n!/private/old/x.md\n!/docs/*.md\n")

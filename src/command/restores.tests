@@ -81,6 +81,28 @@ test "repeated rules keep a later key out of a restored folder" with scenarios {
   })
 }
 
+test "a rule that takes two lines to repeat has a count for each" with scenarios {
+  with_tool(() => {
+    write_file("list", "**/b/x\n/a/**\n")
+    write_file("files", "a/b/x\na/b/y\na/b/c/b/x\na/z\n")
+    stdout = """
+      Changed the list:
+        added line 3: !/a/b/
+        added line 4: !/a/b/**
+        added line 5: /a/b/**/b/x
+        added line 6: /a/b/x
+
+      a/b/ is now restored (1 of 3 files changed)
+        decided by line 3: !/a/b/
+        1 file excluded by line 5: /a/b/**/b/x
+        1 file excluded by line 6: /a/b/x
+
+      """
+    expect run_command("list files --restore a/b") == CommandResult { stdout }
+    expect read_file("list") == "**/b/x\n/a/**\n!/a/b/\n!/a/b/**\n/a/b/**/b/x\n/a/b/x\n"
+  })
+}
+
 test "a request inside a restored folder wins, and is in its counts" with scenarios {
   with_tool(() => {
     list = "*.key\n.env\n/site/*\n!/site/index.html\n"
@@ -110,6 +132,31 @@ test "a request inside a restored folder wins, and is in its counts" with scenar
   })
 }
 
+test "a request in a restored folder only reopens what ordinary rules exclude" with scenarios {
+  with_tool(() => {
+    write_file("list", "out/\n/a/\n")
+    write_file("files", "a/src/m.c\na/src/out/x\na/src/out/y\n")
+    stdout = """
+      Changed the list:
+        removed old line 2: /a/
+        added line 2: !/a/src/out/
+        added line 3: /a/src/out/*
+        added line 4: !/a/src/out/x
+
+      a/ is now restored (2 of 3 files changed)
+        no rule matches it, so it syncs by default
+        1 file excluded by line 3: /a/src/out/*
+
+      a/src/out/x now syncs
+        decided by line 4: !/a/src/out/x
+        reopened its parent a/src/out/
+
+      """
+    expect run_command("list files --restore a --sync a/src/out/x") == CommandResult { stdout }
+    expect read_file("list") == "out/\n!/a/src/out/\n/a/src/out/*\n!/a/src/out/x\n"
+  })
+}
+
 test "an inner restore does without a rule that the outer one repeats" with scenarios {
   with_tool(() => {
     write_file("list", "**/app/cache/*\n*\n")
@@ -131,5 +178,28 @@ test "an inner restore does without a rule that the outer one repeats" with scen
     expect run_command("list files --restore app --restore app/cache") == CommandResult { stdout }
     expect read_file("list")
       == "**/app/cache/*\n*\n!/app/\n!/app/**\n/app/**/app/cache/*\n!/app/cache/**\n"
+  })
+}
+
+test "the outer folder's blanket rule can be ordinary for an inner restore" with scenarios {
+  with_tool(() => {
+    write_file("list", "**/a/*\n")
+    write_file("files", "a/y\na/b/z\na/b/a/x\n")
+    stdout = """
+      Changed the list:
+        added line 2: !/a/**
+        added line 3: /a/b/**/a/*
+
+      a/ is now restored (2 of 3 files changed)
+        no rule matches it, so it syncs by default
+        1 file excluded by line 3: /a/b/**/a/*
+
+      a/b/ is now restored (1 of 2 files changed)
+        decided by line 2: !/a/**
+        1 file excluded by line 3: /a/b/**/a/*
+
+      """
+    expect run_command("list files --restore a --restore a/b") == CommandResult { stdout }
+    expect read_file("list") == "**/a/*\n!/a/**\n/a/b/**/a/*\n"
   })
 }
