@@ -1,5 +1,6 @@
 #!/bin/sh
-# Edits a list of 1,000 rules for an inventory of FILES files, which is 200,000 unless it's set.
+# Checks the edits and the counts for a list of 1,000 rules and an inventory of FILES files, which
+# is 200,000 unless it's set. It doesn't time the runs.
 set -e
 count=${FILES:-200000}
 
