@@ -6,7 +6,8 @@ import glob
 import parallel
 import ./entry { Entry }
 import ./goal { Aim, Goal }
-import ./kept_lines { lines_of }
+import ./kept_lines
+import ./list_text { lines_of }
 import ./ordinary { OrdinaryRules }
 import ./planner
 import ./rule_list { RuleList }

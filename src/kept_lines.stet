@@ -3,9 +3,10 @@
 //
 // This reads the two texts, and shares no code with Rule, RuleList or the planner, so that it
 // doesn't share their mistakes.
-import glob
 import ./entry { Entry }
 import ./goal { Goal }
+import ./list_text { read_lines, verdict }
+import ./ordinary { is_blanket }
 import ./subsequence { is_subsequence }
 
 // Whether `after` has all the lines of `before` that have to stay, as often and in the same order.
@@ -21,11 +22,6 @@ pub proof fn unchanged_are_kept(lines: [Str], goal: Goal) {
   claim are_kept(lines, lines, goal)
 
   subsequence.filter_is_subsequence(lines, line => not may_go(line, lines, goal))
-}
-
-// The lines of a list, without their endings.
-pub fn lines_of(text: Str) -> List<Str> {
-  text.trim_prefix("\u{FEFF}").split('\n').map(line => line.trim_suffix("\r"))
 }
 
 // `may_go` can search much of the inventory, so this only asks it about lines that seem to be gone.
@@ -56,12 +52,12 @@ pub fn check(before: [Str], after: [Str], goal: Goal) -> Bool {
 pub fn may_go(line: Str, after: [Str], goal: Goal) -> Bool {
   // The harm: a line that matches nothing today never goes.
   claim if result {
-    any entry in goal.inventory.entries { verdict(read_alone(line), entry) is not :unmatched }
+    any entry in goal.inventory.entries { verdict(read_lines([line]), entry) is not :unmatched }
   }
 
   spelled = spelled_path(line) else return false
   top = goal.inventory.resolve(spelled)
-  rule = read_alone(line)
+  rule = read_lines([line])
   reached = goal.inventory.covered_by(top)
   if reached.first() != top {
     false
@@ -71,11 +67,11 @@ pub fn may_go(line: Str, after: [Str], goal: Goal) -> Bool {
     reached.any(entry => verdict(rule, entry) is :ignored and not goal.asks(:excluded, entry))
   } else if goal.restores(top) {
     verdict(rule, top) is :ignored
-      or (excludes_contents(line, top) and reached.any(entry => verdict(rule, entry) is :ignored))
+      or (is_blanket(line, top) and reached.any(entry => verdict(rule, entry) is :ignored))
   } else {
     goal.needs_open(top)
       and verdict(rule, top) is :ignored
-      and after.any(other => excludes_contents(other, top))
+      and after.any(other => is_blanket(other, top))
   }
 }
 
@@ -101,20 +97,4 @@ fn spelled_path(line: Str) -> Entry? {
   }
 
   Entry { path }
-}
-
-// Whether the line is a blanket rule of the folder: an exclusion that ends in a name of only stars,
-// and matches all that's directly in it.
-pub fn excludes_contents(line: Str, folder: Entry) -> Bool {
-  before_stars = line.trim_end_chars(" ").trim_end_chars("*")
-  (before_stars.is_empty() or before_stars.ends_with("/"))
-    and verdict(read_alone(line), Entry { path: folder.path + "any" }) is :ignored
-}
-
-// The line breaks stop the reader from dropping a byte order mark or a carriage return of the
-// line's own.
-fn read_alone(line: Str) -> glob.Gitignore { glob.parse_gitignore("\n{line}\r\n") }
-
-fn verdict(rule: glob.Gitignore, entry: Entry) -> glob.IgnoreMatch {
-  rule.last_match(entry.path, entry.is_folder())
 }

@@ -44,15 +44,11 @@ test "lines keep their order and their repeats" {
   expect keeps_lines("/a/ p", "p /a/", "+a")
 }
 
-test "only a line's ending and the list's byte order mark are left out" {
-  expect lines_of("\u{FEFF}\u{FEFF}a \r\n\nb\r\r\nc") == ["\u{FEFF}a ", "", "b\r", "c"]
-}
-
 test "no short rule matches outside the path that it spells" {
   entries = short_entries()
   for line in short_lines() {
     top = spelled_path(line) else continue
-    rule = read_alone(line)
+    rule = read_lines([line])
     for entry in entries.filter(other => verdict(rule, other) is not :unmatched) {
       expect (line, "{entry.path}/".starts_with("{top.bare_path()}/")) == (line, true)
     }

@@ -5,20 +5,29 @@
 import glob
 import ./entry { Entry }
 import ./goal { Goal, Request }
-import ./kept_lines { excludes_contents, lines_of }
+import ./list_text { lines_of, read_lines, verdict }
 import ./survey { Survey }
 
-// A list without one folder's blanket rules, such as /a/*, /a/** and * for a.
+// Whether the line is a blanket rule of the folder, as /a/*, /a/** and * are of a: an exclusion
+// that ends in a name of only stars, and matches all that's directly in it. The planner has its
+// own `Line.is_blanket_of`, which this is a check on.
+pub fn is_blanket(line: Str, folder: Entry) -> Bool {
+  before_stars = line.trim_end_chars(" ").trim_end_chars("*")
+
+  // Stars match every name alike, so one made-up file stands for all that's in the folder. A line
+  // that ends in a slash passes the first test too, but matches no file.
+  (before_stars.is_empty() or before_stars.ends_with("/"))
+    and verdict(read_lines([line]), Entry { path: folder.path + "any" }) is :ignored
+}
+
+// A list without one folder's blanket rules.
 pub type OrdinaryRules { pub readonly folder: Entry, pub readonly rules: glob.Gitignore }
 
 pub fn OrdinaryRules.new(list: Str, folder: Entry) -> OrdinaryRules {
   claim result.folder == folder
 
-  lines = lines_of(list).filter(line => not excludes_contents(line, folder))
-
-  // The line breaks stop the reader from dropping a byte order mark or a carriage return of a
-  // line's own.
-  OrdinaryRules { folder, rules: glob.parse_gitignore("\n{lines.join("\r\n")}\r\n") }
+  lines = lines_of(list).filter(line => not is_blanket(line, folder))
+  OrdinaryRules { folder, rules: read_lines(lines) }
 }
 
 // Whether the rules exclude the entry, or a subfolder that it's in. The folder and its parents

@@ -28,8 +28,8 @@ spec fn blocks_sync(line: Line, goal: Goal, top: Entry) -> Bool {
 // Of the rules for what's inside the folder, only a blanket rule is in a restore's way.
 spec fn blocks_restore(line: Line, goal: Goal, top: Entry) -> Bool {
   blocks(line, top, :synced, top)
-    or (excludes_contents(line, top) returns _
-      and excludes_contents(line, top)
+    or (line.is_blanket_of(top) returns _
+      and line.is_blanket_of(top)
       and blocks_sync(line, goal, top))
 }
 
@@ -150,7 +150,7 @@ fn reopen(edit list: RuleList, goal: Goal, folder: Entry) {
   // An exception may have had no effect so far only because the folder hid it. So the rule that
   // excludes the folder's contents can't come before this line.
   earliest = last_exception(list, goal, folder) else 0
-  if list.lines[earliest..].any(line => keeps_contents_out(line, goal, folder)) {
+  if list.lines[earliest..].any(line => keeps_private(line, goal, folder)) {
     set_state(edit list, folder, :synced)
   } else if confined_obstacle(list, folder, :synced) is some(found) and found.index >= earliest {
     list.rewrite(found.index, Rule.excluding_contents(folder))
@@ -174,14 +174,10 @@ fn last_exception(list: RuleList, goal: Goal, folder: Entry) -> Size? {
   })
 }
 
-fn excludes_contents(line: Line, folder: Entry) -> Bool {
-  line.rule is some(rule) and rule.effect is :excluded and rule.matches_all_in(folder)
-}
-
 // A blanket rule can't be counted on inside a folder that's restored, since that does without it.
-fn keeps_contents_out(line: Line, goal: Goal, folder: Entry) -> Bool {
-  excludes_contents(line, folder)
-    and not goal.restored_folders().any(top => top.covers(folder) and excludes_contents(line, top))
+fn keeps_private(line: Line, goal: Goal, folder: Entry) -> Bool {
+  line.is_blanket_of(folder)
+    and not goal.restored_folders().any(top => top.covers(folder) and line.is_blanket_of(top))
 }
 
 // Syncs a requested path and what's inside it. The folders above it have to be open.
@@ -219,7 +215,7 @@ fn sync(edit list: RuleList, original: glob.Gitignore, states: Survey, goal: Goa
 fn admit_future_files(edit list: RuleList, folder: Entry) {
   claim only_loses(old list, list, _ => false)
 
-  if list.lines.find_last_where(line => excludes_contents(line, folder)) is some(index) {
+  if list.lines.find_last_where(line => line.is_blanket_of(folder)) is some(index) {
     insert_below(edit list, index, Rule.including_everything_in(folder))
   }
 }
@@ -271,18 +267,18 @@ fn restore(edit list: RuleList, goal: Goal, top: Entry) {
 fn last_blanket(list: RuleList, goal: Goal, top: Entry) -> Size? {
   around = goal.restored_folders().filter(folder => folder.covers(top) and folder != top)
   repeats = list.lines
-    .filter_map(line => if excludes_contents(line, top) { line.rule } else { none })
+    .filter_map(line => if line.is_blanket_of(top) { line.rule } else { none })
     .flat_map(rule => around.flat_map(folder => rule.repeated_within(folder)))
     .filter(repeat => not repeat.repeated_within(top).is_empty())
   list.lines.find_last_where(line => {
-    excludes_contents(line, top)
+    line.is_blanket_of(top)
       or (line.origin is none and repeats.any(repeat => line.rule?.text == repeat.text))
   })
 }
 
 // Whether it's a blanket rule that's only about this folder, and matches something in it today.
 fn is_own_blanket(line: Line, goal: Goal, top: Entry) -> Bool {
-  excludes_contents(line, top)
+  line.is_blanket_of(top)
     and line.rule is some(rule)
     and rule.is_confined_to(top)
     and goal.inventory.covered_by(top).any(entry => rule.matches(entry))
@@ -303,10 +299,10 @@ fn is_new_override(line: Line, folder: Entry) -> Bool {
 fn repeats_of(line: Line, goal: Goal, top: Entry) -> List<Rule> {
   rule = line.rule else return []
   if line.origin is none { return [] }
-  if not excludes_contents(line, top) { return rule.repeated_within(top) }
+  if not line.is_blanket_of(top) { return rule.repeated_within(top) }
 
   goal.restored_folders()
-    .filter(inner => top.covers(inner) and not excludes_contents(line, inner))
+    .filter(inner => top.covers(inner) and not line.is_blanket_of(inner))
     .sorted_by(inner => inner.path[..])
     .flat_map(inner => rule.repeated_within(inner))
 }

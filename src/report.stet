@@ -1,10 +1,10 @@
 // Tells the user what changed in the list, and which rule now decides each requested path.
-import glob
 import parallel
 import printf
 import ./editor { Edit }
 import ./entry { Entry }
 import ./goal { Aim, Goal, Request }
+import ./list_text { read_lines }
 import ./planner
 import ./rule_list { Line, RuleList }
 
@@ -55,9 +55,7 @@ fn rule_text(line: Line) -> Text {
 }
 
 // An added line that isn't a rule is one of the note's comments.
-fn added_text(line: Line) -> Text {
-  line.rule?.text else line.raw.trim_suffix("\n").trim_suffix("\r")
-}
+fn added_text(line: Line) -> Text { line.rule?.text else line.text() }
 
 fn explain(change: Edit, goal: Goal, request: Request) -> List<Text> {
   // A guess never goes unsaid, and nothing else is called one. The first line begins with the path.
@@ -142,7 +140,7 @@ fn files_by_last_match(lines: [Line], edit excluded: [Excluded]) -> List<Int> {
   }
 
   middle = lines.size / 2
-  later_rules = read_lines(lines[middle..])
+  later_rules = read_lines(lines[middle..].map(line => line.text()))
   verdicts =
     parallel.map(excluded, item => later_rules.last_match(item.path, item.path.ends_with("/")))
   var split = 0
@@ -155,11 +153,6 @@ fn files_by_last_match(lines: [Line], edit excluded: [Excluded]) -> List<Int> {
 
   files_by_last_match(lines[..middle], edit excluded[..split])
     + files_by_last_match(lines[middle..], edit excluded[split..])
-}
-
-// The line break stops the reader from dropping a byte order mark of the first line's own.
-fn read_lines(lines: [Line]) -> glob.Gitignore {
-  glob.parse_gitignore(lines.map(line => "\n{line.raw}").join(""))
 }
 
 table outcome(aim: Aim, has_changed: Bool) -> Str {

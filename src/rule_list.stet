@@ -16,10 +16,19 @@ pub type RuleList { pub readonly lines: List<Line>, has_byte_order_mark: Bool, l
 pub data Match { index: Size, rule: Rule, entry: Entry }
 
 fn Line.parse(raw: Str, origin: Size) -> Line {
-  Line { raw, rule: Rule.parse(raw.trim_suffix("\n").trim_suffix("\r")), origin }
+  Line { raw, rule: Rule.parse(without_ending(raw)), origin }
 }
 
+pub fn Line.text(self) -> Str { without_ending(@raw) }
+
+fn without_ending(raw: Str) -> Str { raw.trim_suffix("\n").trim_suffix("\r") }
+
 pub fn Line.matches(self, entry: Entry) -> Bool { @rule is some(rule) and rule.matches(entry) }
+
+// A blanket rule of a folder excludes all that's directly in it, as /a/*, /a/** and * do for a.
+pub fn Line.is_blanket_of(self, folder: Entry) -> Bool {
+  @rule is some(rule) and rule.effect is :excluded and rule.matches_all_in(folder)
+}
 
 // Whether it's a rule that has been added or narrowed since `original` was read.
 fn Line.is_new_rule(self, original: RuleList) -> Bool {
