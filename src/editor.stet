@@ -8,7 +8,7 @@ import ./entry { Entry }
 import ./goal { Aim, Goal }
 import ./kept_lines
 import ./list_text { lines_of }
-import ./ordinary { OrdinaryRules }
+import ./ordinary { OrdinaryRules, RestoredFolder }
 import ./planner
 import ./rule_list { RuleList }
 import ./survey { Survey }
@@ -44,13 +44,17 @@ spec fn is_left_to(goal: Goal, folder: Entry, entry: Entry) -> Bool {
 }
 
 // Whether the folder syncs, and the rules agree with its ordinary ones on all that's left to it.
-spec fn follows_ordinary_rules(rules: glob.Gitignore, ordinary: OrdinaryRules, goal: Goal) -> Bool {
+spec fn follows_ordinary_rules(
+  rules: glob.Gitignore,
+  ordinary_rules: OrdinaryRules,
+  goal: Goal,
+) -> Bool {
   every entry in goal.inventory.entries {
     is_excluded = rules.ignores(entry.path, entry.is_folder())
-    if entry == ordinary.folder {
+    if entry == ordinary_rules.folder {
       not is_excluded
-    } else if is_left_to(goal, ordinary.folder, entry) {
-      is_excluded == ordinary.hides(entry)
+    } else if is_left_to(goal, ordinary_rules.folder, entry) {
+      is_excluded == ordinary_rules.hides(entry)
     }
   }
 }
@@ -154,18 +158,19 @@ pub fn edit_list(text: Str, goal: Goal) -> Edit {
 
   // The paths outside the requests only matter if there's an edit.
   var old_states = Survey(text, goal.inventory.entries, entry => goal.covers(entry))
-  restores = ordinary.surveys(text, goal)
-  if is_satisfied(old_states, goal) and are_restored(old_states, restores, goal) {
+  restored_folders = ordinary.survey_folders(text, goal)
+  if is_satisfied(old_states, goal) and are_restored(old_states, restored_folders, goal) {
+    prove has_requested_states(was, goal) and has_restored(was, text, goal)
     return Edit { text, before, after: before, changed: [], states: old_states }
   }
 
-  planned = planner.plan(before, goal, old_states, restores)
+  planned = planner.plan(before, goal, old_states, restored_folders)
   after = if goal.note is some(note) { planned.with_note(note, before) } else { planned }
   edited = after.text()
 
   old_states.complete(text)
   new_states = Survey(edited, goal.inventory.entries, _ => true)
-  changed = checked_changes(text, edited, old_states, new_states, restores, goal)
+  changed = checked_changes(text, edited, old_states, new_states, restored_folders, goal)
     else fail FailedCheck {}
   prove every file in goal.inventory.entries {
     if not file.is_folder() and is_asked(goal, :restored, file) {
@@ -233,12 +238,12 @@ fn checked_changes(
   after: Str,
   old_states: Survey,
   new_states: Survey,
-  restores: [Survey],
+  restored_folders: [RestoredFolder],
   goal: Goal,
 ) -> List<Entry>? {
   proved require old_states.is_of_whole(glob.parse_gitignore(before))
   proved require new_states.is_of_whole(glob.parse_gitignore(after))
-  proved require ordinary.are_surveyed(goal.requests, before, restores)
+  proved require ordinary.are_surveyed(goal.requests, before, restored_folders)
   claim if result is not none {
     now = glob.parse_gitignore(after)
     has_requested_states(now, goal)
@@ -249,7 +254,7 @@ fn checked_changes(
 
   changed = changed_entries(old_states, new_states, goal)
   is_acceptable = is_satisfied(new_states, goal)
-    and are_restored(new_states, restores, goal)
+    and are_restored(new_states, restored_folders, goal)
     and keeps_others(changed, goal)
     and kept_lines.check(lines_of(before), lines_of(after), goal)
   if is_acceptable { changed } else { none }
@@ -266,26 +271,26 @@ fn is_satisfied(states: Survey, goal: Goal) -> Bool {
   })
 }
 
-fn are_restored(states: Survey, restores: [Survey], goal: Goal) -> Bool {
-  restores.all(restore => is_restored(states, restore, goal))
+fn are_restored(states: Survey, restored_folders: [RestoredFolder], goal: Goal) -> Bool {
+  restored_folders.all(restored => is_restored(states, restored, goal))
 }
 
 // The folder's ordinary rules in the old list decide all that the requests inside it leave alone.
-fn is_restored(states: Survey, restore: Survey, goal: Goal) -> Bool {
+fn is_restored(states: Survey, restored: RestoredFolder, goal: Goal) -> Bool {
   claim every rules: glob.Gitignore {
-    every ordinary: OrdinaryRules {
-      if states.is_of_whole(rules) and ordinary.has_survey(restore) {
-        result == follows_ordinary_rules(rules, ordinary, goal)
+    every ordinary_rules: OrdinaryRules {
+      if states.is_of_whole(rules) and restored.is_of(ordinary_rules) {
+        result == follows_ordinary_rules(rules, ordinary_rules, goal)
       }
     }
   }
 
-  folder = restore.folder
+  folder = restored.folder
   goal.inventory.covered_by(folder).all(entry => {
     // A subfolder that has to open for another request is checked with that request's path.
     goal.overrules(folder, entry)
       or (entry != folder and goal.needs_open(entry))
-      or states.excludes(entry) == restore.excludes(entry)
+      or states.excludes(entry) == restored.ordinary_states.excludes(entry)
   })
 }
 

@@ -11,8 +11,8 @@ fn leaves_others(before: Str, after: Str, goal: Goal) -> Bool {
 }
 
 fn passes_checks(before: Str, after: Str, goal: Goal) -> Bool {
-  restores = ordinary.surveys(before, goal)
-  checked_changes(before, after, survey_of(before, goal), survey_of(after, goal), restores, goal)
+  restored = ordinary.survey_folders(before, goal)
+  checked_changes(before, after, survey_of(before, goal), survey_of(after, goal), restored, goal)
     is not none
 }
 

@@ -29,7 +29,7 @@ table aim_of(sign: u8) -> Aim {
 // What the planner makes of a list, with none of the editor's checks.
 pub fn planned_text(list: Str, goal: Goal) -> Text {
   states = Survey(list, goal.inventory.entries, entry => goal.covers(entry))
-  planner.plan(RuleList.parse(list), goal, states, ordinary.surveys(list, goal)).text()
+  planner.plan(RuleList.parse(list), goal, states, ordinary.survey_folders(list, goal)).text()
 }
 
 // Every text that's made of 1 to `max_count` of the pieces.

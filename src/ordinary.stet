@@ -52,32 +52,39 @@ fn OrdinaryRules.closes(self, step: Entry) -> Bool {
     and @rules.last_match(step.path, step.is_folder()) is :ignored
 }
 
-pub spec fn OrdinaryRules.has_survey(self, found: Survey) -> Bool {
+// A folder to restore, with what its ordinary rules say of all that's inventoried in it.
+pub data RestoredFolder { folder: Entry, ordinary_states: Survey }
+
+pub spec fn RestoredFolder.is_of(self, ordinary_rules: OrdinaryRules) -> Bool {
   claim if result {
-    every entry: Entry { @hides(entry) == survey.hides(@rules, @folder, entry) }
+    every entry: Entry {
+      ordinary_rules.hides(entry) == survey.hides(ordinary_rules.rules, :inside(@folder), entry)
+    }
   }
 
-  @folder.is_folder() and found.folder == @folder and found.is_of(@rules)
+  @folder.is_folder()
+    and @folder == ordinary_rules.folder
+    and @ordinary_states.scope == :inside(@folder)
+    and @ordinary_states.is_of(ordinary_rules.rules)
 }
 
-// What each restored folder's ordinary rules say of all that's inventoried in it.
-pub fn surveys(list: Str, goal: Goal) -> List<Survey> {
+pub fn survey_folders(list: Str, goal: Goal) -> List<RestoredFolder> {
   claim are_surveyed(goal.requests, list, result)
 
-  var found = List<Survey>()
+  var found = List<RestoredFolder>()
   for request in goal.requests {
     if request.aim is not :restored { continue }
-    ordinary = OrdinaryRules(list, request.entry)
-    found.push(
-      Survey.within(request.entry, ordinary.rules, goal.inventory.covered_by(request.entry))
-    )
+    folder = request.entry
+    rules = OrdinaryRules(list, folder).rules
+    ordinary_states = Survey.within(folder, rules, goal.inventory.covered_by(folder))
+    found.push(RestoredFolder { folder, ordinary_states })
   }
 
   found
 }
 
 // Whether there's a survey for each request to restore, and no other.
-pub spec fn are_surveyed(requests: [Request], list: Str, found: [Survey]) -> Bool {
+pub spec fn are_surveyed(requests: [Request], list: Str, found: [RestoredFolder]) -> Bool {
   (every request in requests {
     request.aim is not :restored or any one in found { is_survey_for(one, request, list) }
   })
@@ -88,7 +95,6 @@ pub spec fn are_surveyed(requests: [Request], list: Str, found: [Survey]) -> Boo
     }
 }
 
-spec fn is_survey_for(found: Survey, request: Request, list: Str) -> Bool {
-  OrdinaryRules(list, request.entry) returns _
-    and OrdinaryRules(list, request.entry).has_survey(found)
+spec fn is_survey_for(found: RestoredFolder, request: Request, list: Str) -> Bool {
+  OrdinaryRules(list, request.entry) returns _ and found.is_of(OrdinaryRules(list, request.entry))
 }

@@ -6,7 +6,7 @@ import glob
 import parallel
 import ./entry { Entry }
 import ./goal { Goal }
-import ./ordinary { OrdinaryRules }
+import ./ordinary { OrdinaryRules, RestoredFolder }
 import ./rule { Rule, State }
 import ./rule_list { Line, Match, RuleList }
 import ./subsequence
@@ -58,9 +58,14 @@ spec fn only_loses(before: RuleList, after: RuleList, may_lose: fn(Line) -> Bool
   }
 }
 
-// `states` is what the original says of the requested paths, and `restores` has what each restored
-// folder's ordinary rules do.
-pub fn plan(original: RuleList, goal: Goal, states: Survey, restores: [Survey]) -> RuleList {
+// `states` is what the original says of the requested paths, and `restored_folders` has what each
+// restored folder's ordinary rules do.
+pub fn plan(
+  original: RuleList,
+  goal: Goal,
+  states: Survey,
+  restored_folders: [RestoredFolder],
+) -> RuleList {
   spec staying = original.lines.filter(line => not may_change(line, goal))
 
   // So a wide rule is never removed, rewritten or moved. Nor is a comment, or a rule that matches
@@ -98,7 +103,7 @@ pub fn plan(original: RuleList, goal: Goal, states: Survey, restores: [Survey]) 
     }
 
     if request.aim is :restored {
-      if needs_restoring(states, restores, goal, request.entry) {
+      if needs_restoring(states, restored_folders, goal, request.entry) {
         restore(edit list, goal, request.entry)
       }
 
@@ -222,23 +227,30 @@ fn admit_future_files(edit list: RuleList, folder: Entry) {
 
 // Whether restoring the folder would start to sync anything that exists, and that the requests
 // inside it don't keep out.
-fn needs_restoring(states: Survey, restores: [Survey], goal: Goal, top: Entry) -> Bool {
-  own = restores.first_where(ordinary => ordinary.folder == top)
+fn needs_restoring(
+  states: Survey,
+  restored_folders: [RestoredFolder],
+  goal: Goal,
+  top: Entry,
+) -> Bool {
+  own = restored_folders.first_where(restored => restored.folder == top)
     else panic("each restored folder has a survey")
   goal.inventory.covered_by(top).any(entry => {
     states.excludes(entry)
-      and not own.excludes(entry)
+      and not own.ordinary_states.excludes(entry)
       and not goal.asks(:excluded, entry)
-      and not restores.any(nested => top.covers(nested.folder) and keeps_out(nested, goal, entry))
+      and not restored_folders.any(
+        nested => top.covers(nested.folder) and keeps_out(nested, goal, entry)
+      )
   })
 }
 
 // Whether a restored folder's ordinary rules exclude the entry, and no request inside that folder
 // covers the entry or has to open it.
-fn keeps_out(ordinary: Survey, goal: Goal, entry: Entry) -> Bool {
-  ordinary.folder.covers(entry)
-    and ordinary.excludes(entry)
-    and not goal.overrules(ordinary.folder, entry)
+fn keeps_out(restored: RestoredFolder, goal: Goal, entry: Entry) -> Bool {
+  restored.folder.covers(entry)
+    and restored.ordinary_states.excludes(entry)
+    and not goal.overrules(restored.folder, entry)
     and not goal.needs_open(entry)
 }
 

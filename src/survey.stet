@@ -5,52 +5,64 @@
 // entries that follow it, and is proved to give the same answers.
 import glob
 import ./entry { Entry }
+import ./list_text { verdict }
 
 // How many entries a core takes at a time.
 const chunk_size = 256
 
-// The rules only apply inside `folder`, whose path is empty if they apply everywhere. `entries` has
-// to be sorted, and `known` says of each one that's been learned whether it's excluded. The rules
-// aren't kept, since a run may have a survey for each of thousands of folders.
-pub type Survey { pub readonly folder: Entry, entries: [Entry], known: List<Bool?> }
+// Where a survey's rules apply. The folder that they're `inside` and its parents count as open.
+pub type Scope = everywhere | inside(Entry)
+
+fn Scope.has(self, entry: Entry) -> Bool {
+  match self {
+    :everywhere => true
+    :inside(folder) => is_in(entry, folder)
+  }
+}
+
+fn is_in(entry: Entry, folder: Entry) -> Bool {
+  entry.path.size > folder.path.size and folder.covers(entry)
+}
+
+// `entries` has to be sorted, and `known` says of each one that's been learned whether it's
+// excluded. The rules aren't kept, since a run may have a survey for each of thousands of folders.
+pub type Survey { pub readonly scope: Scope, entries: [Entry], known: List<Bool?> }
 
 // Whether all that has been learned is true of these rules.
 pub spec fn Survey.is_of(self, rules: glob.Gitignore) -> Bool {
-  are_right(@known, @entries, rules, @folder)
+  are_right(@known, @entries, rules, @scope)
 }
 
 // The same, for rules that apply everywhere, as they do in the library's `ignores`.
 pub spec fn Survey.is_of_whole(self, rules: glob.Gitignore) -> Bool {
   @is_of(rules) and every entry: Entry {
-    hides(rules, @folder, entry) == rules.ignores(entry.path, entry.is_folder())
+    hides(rules, @scope, entry) == rules.ignores(entry.path, entry.is_folder())
   }
 }
 
-spec fn are_right(known: [Bool?], entries: [Entry], rules: glob.Gitignore, folder: Entry) -> Bool {
+spec fn are_right(known: [Bool?], entries: [Entry], rules: glob.Gitignore, scope: Scope) -> Bool {
   known.size == entries.size and every index, answer in known {
-    if answer is some(is_hidden) { is_hidden == hides(rules, folder, entries[index]) }
+    if answer is some(is_hidden) { is_hidden == hides(rules, scope, entries[index]) }
   }
 }
 
-// Whether the rules exclude the entry, or a folder that it's in below `folder`.
-pub spec fn hides(rules: glob.Gitignore, folder: Entry, entry: Entry) -> Bool {
+// Whether the rules exclude the entry, or a folder in the scope that it's in.
+pub spec fn hides(rules: glob.Gitignore, scope: Scope, entry: Entry) -> Bool {
   any step: Entry {
-    (step == entry or step.is_above(entry)) and closes(rules, folder, step)
+    (step == entry or step.is_above(entry)) and closes(rules, scope, step)
   }
 }
 
-fn closes(rules: glob.Gitignore, folder: Entry, step: Entry) -> Bool {
-  step.path.size > folder.path.size
-    and step.path.starts_with(folder.path)
-    and rules.last_match(step.path, step.is_folder()) is :ignored
+fn closes(rules: glob.Gitignore, scope: Scope, step: Entry) -> Bool {
+  scope.has(step) and verdict(rules, step) is :ignored
 }
 
 // Learns all the entries.
 pub fn Survey.within(folder: Entry, rules: glob.Gitignore, entries: [Entry]) -> Survey {
   from entries
-  claim result.folder == folder and result.is_of(rules)
+  claim result.scope == :inside(folder) and result.is_of(rules)
 
-  var survey = Survey { folder, entries, known: List.filled(entries.size, none) }
+  var survey = Survey { scope: :inside(folder), entries, known: List.filled(entries.size, none) }
   survey.learn(rules, _ => true)
   survey
 }
@@ -59,15 +71,14 @@ pub fn Survey.new(list: Str, entries: [Entry], is_wanted: pure fn(Entry) -> Bool
   from entries
   claim result.is_of_whole(glob.parse_gitignore(list))
 
-  everywhere = Entry { path: "" }
   rules = glob.parse_gitignore(list)
   prove every entry: Entry {
-    hides(rules, everywhere, entry) == rules.ignores(entry.path, entry.is_folder())
+    hides(rules, :everywhere, entry) == rules.ignores(entry.path, entry.is_folder())
   } by {
     library_agrees(list, entry)
   }
 
-  var survey = Survey { folder: everywhere, entries, known: List.filled(entries.size, none) }
+  var survey = Survey { scope: :everywhere, entries, known: List.filled(entries.size, none) }
   survey.learn(rules, is_wanted)
   survey
 }
@@ -83,7 +94,7 @@ pub fn Survey.complete(edit self, list: Str) {
 // The entry has to have been learned.
 pub fn Survey.excludes(self, entry: Entry) -> Bool {
   claim every rules: glob.Gitignore {
-    if @is_of(rules) { result == hides(rules, @folder, entry) }
+    if @is_of(rules) { result == hides(rules, @scope, entry) }
   }
 
   index = @entries.partition_point(other => other.path < entry.path)
@@ -95,9 +106,9 @@ proof fn library_agrees(list: Str, entry: Entry) {
   decreases entry.path.size
 
   spec rules = glob.parse_gitignore(list)
-  claim hides(rules, Entry { path: "" }, entry) == rules.ignores(entry.path, entry.is_folder())
+  claim hides(rules, :everywhere, entry) == rules.ignores(entry.path, entry.is_folder())
 
-  is_closed = closes(rules, Entry { path: "" }, entry)
+  is_closed = closes(rules, :everywhere, entry)
   if entry.parent() is some(parent) {
     library_agrees(list, parent)
 
@@ -110,11 +121,11 @@ proof fn library_agrees(list: Str, entry: Entry) {
 }
 
 fn Survey.learn(edit self, rules: glob.Gitignore, is_wanted: pure fn(Entry) -> Bool) {
-  claim @folder == old @folder
+  claim @scope == old @scope
   claim if (old self).is_of(rules) { @is_of(rules) }
 
   @known.parallel_chunks(chunk_size, (start, edit chunk) => {
-    learn_chunk(edit chunk, @entries[start..start + chunk.size], rules, @folder, is_wanted)
+    learn_chunk(edit chunk, @entries[start..start + chunk.size], rules, @scope, is_wanted)
   })
 }
 
@@ -122,20 +133,20 @@ fn learn_chunk(
   edit known: [Bool?],
   entries: [Entry],
   rules: glob.Gitignore,
-  folder: Entry,
+  scope: Scope,
   is_wanted: pure fn(Entry) -> Bool,
 ) {
-  claim if are_right(old known, entries, rules, folder) { are_right(known, entries, rules, folder) }
+  claim if are_right(old known, entries, rules, scope) { are_right(known, entries, rules, scope) }
 
-  var reached = Entry { path: "" }, is_closed = false
+  var reached: Entry? = none, is_closed = false
   for index, entry in entries {
     // So the folders above `reached` needn't be tried again.
-    invariant is_reachable(rules, folder, reached.path)
-    invariant if is_closed { closes(rules, folder, reached) }
+    invariant is_reachable(rules, scope, reached)
+    invariant if is_closed { reached is some(closed) and closes(rules, scope, closed) }
 
     if known[index] is not none or not is_wanted(entry) { continue }
-    if not (is_closed and reached.covers(entry)) {
-      step = closed_step(rules, folder, entry, reached.path)
+    if not (is_closed and reached is some(closed) and closed.covers(entry)) {
+      step = closed_step(rules, scope, entry, reached)
       is_closed = step is not none
       reached = step else entry
     }
@@ -144,26 +155,24 @@ fn learn_chunk(
   }
 }
 
-spec fn is_reachable(rules: glob.Gitignore, folder: Entry, path: Str) -> Bool {
+spec fn is_reachable(rules: glob.Gitignore, scope: Scope, reached: Entry?) -> Bool {
   every step: Entry {
-    if leads_to(step, path) { not closes(rules, folder, step) }
+    if leads_to(step, reached) { not closes(rules, scope, step) }
   }
 }
 
-fn leads_to(step: Entry, path: Str) -> Bool {
-  step.is_folder() and path.size > step.path.size and path.starts_with(step.path)
-}
+fn leads_to(step: Entry, reached: Entry?) -> Bool { reached is some(entry) and is_in(entry, step) }
 
 // The outermost of the entry and its parents that the rules exclude. The folders above `reached`
 // aren't tried.
-fn closed_step(rules: glob.Gitignore, folder: Entry, entry: Entry, reached: Str) -> Entry? {
-  proved require is_reachable(rules, folder, reached)
-  claim (result is not none) == hides(rules, folder, entry)
+fn closed_step(rules: glob.Gitignore, scope: Scope, entry: Entry, reached: Entry?) -> Entry? {
+  proved require is_reachable(rules, scope, reached)
+  claim (result is not none) == hides(rules, scope, entry)
   claim if result is some(step) {
-    closes(rules, folder, step) and is_reachable(rules, folder, step.path)
+    closes(rules, scope, step) and is_reachable(rules, scope, step)
   }
 
   (entry.parents() + [entry]).first_where(
-    step => not leads_to(step, reached) and closes(rules, folder, step)
+    step => not leads_to(step, reached) and closes(rules, scope, step)
   )
 }
