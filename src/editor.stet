@@ -8,6 +8,7 @@ import ./entry { Entry }
 import ./goal { Aim, Goal }
 import ./kept_lines
 import ./list_text { lines_of }
+import ./old_list { OldList }
 import ./ordinary { OrdinaryRules, RestoredFolder }
 import ./planner
 import ./rule_list { RuleList }
@@ -15,13 +16,7 @@ import ./survey { Survey }
 
 // `text` is what to save. The rest is for explaining it: `changed` has the entries whose state
 // changes, and `states` is what the text says of the requested paths.
-pub data Edit {
-  text: Text,
-  before: RuleList,
-  after: RuleList,
-  changed: List<Entry>,
-  states: Survey,
-}
+pub data Edit { text: Text, before: OldList, after: RuleList, changed: List<Entry>, states: Survey }
 
 // The planner's edit was wrong, which is a bug.
 pub data FailedCheck {}
@@ -153,24 +148,22 @@ pub fn edit_list(text: Str, goal: Goal) -> Edit {
     succeeds and result.text == text
   }
 
-  before = RuleList.parse(text)
+  var before = OldList(text, goal)
   proof kept_lines.unchanged_are_kept(lines_of(text), goal)
-
-  // The paths outside the requests only matter if there's an edit.
-  var old_states = Survey(text, goal.inventory.entries, entry => goal.covers(entry))
-  restored_folders = ordinary.survey_folders(text, goal)
-  if is_satisfied(old_states, goal) and are_restored(old_states, restored_folders, goal) {
+  if is_satisfied(before.states, goal)
+      and are_restored(before.states, before.restored_folders, goal) {
     prove has_requested_states(was, goal) and has_restored(was, text, goal)
-    return Edit { text, before, after: before, changed: [], states: old_states }
+    return Edit { text, after: before.list, changed: [], states: before.states, before }
   }
 
-  planned = planner.plan(before, goal, old_states, restored_folders)
-  after = if goal.note is some(note) { planned.with_note(note, before) } else { planned }
+  planned = planner.plan(before, goal)
+  after = if goal.note is some(note) { planned.with_note(note, before.list) } else { planned }
   edited = after.text()
 
-  old_states.complete(text)
-  new_states = Survey(edited, goal.inventory.entries, _ => true)
-  changed = checked_changes(text, edited, old_states, new_states, restored_folders, goal)
+  // The paths outside the requests only matter now that there's an edit.
+  before.states.complete(before.rules)
+  new_states = Survey(glob.parse_gitignore(edited), goal.inventory.entries, _ => true)
+  changed = checked_changes(text, edited, before.states, new_states, before.restored_folders, goal)
     else fail FailedCheck {}
   prove every file in goal.inventory.entries {
     if not file.is_folder() and is_asked(goal, :restored, file) {

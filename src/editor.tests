@@ -2,7 +2,9 @@ import random
 import ./cases { Case, Wish, folders_above, pick, random_case, random_path }
 import ./helpers { all_texts, goal_of, planned_text, short_lines }
 
-fn survey_of(list: Str, goal: Goal) -> Survey { Survey(list, goal.inventory.entries, _ => true) }
+fn survey_of(list: Str, goal: Goal) -> Survey {
+  Survey(glob.parse_gitignore(list), goal.inventory.entries, _ => true)
+}
 
 fn satisfies(list: Str, goal: Goal) -> Bool { is_satisfied(survey_of(list, goal), goal) }
 

@@ -201,6 +201,11 @@ pub fn Goal.restored_folders(self) -> List<Entry> {
   @requests.filter(request => request.aim is :restored).map(request => request.entry)
 }
 
+// Those of them that are the entry or are above it.
+pub fn Goal.restored_around(self, entry: Entry) -> List<Entry> {
+  @restored_folders().filter(folder => folder.covers(entry))
+}
+
 // Whether a request inside the folder covers the entry, and so wins over restoring the folder.
 pub fn Goal.overrules(self, folder: Entry, entry: Entry) -> Bool {
   @requests.any(request => {

@@ -1,11 +1,9 @@
 import ./entry { Entry }
 import ./goal { Aim, Goal }
 import ./inventory { Inventory }
-import ./ordinary
+import ./old_list { OldList }
 import ./planner
 import ./rule { Rule }
-import ./rule_list { RuleList }
-import ./survey { Survey }
 
 // To fit a list or an inventory on one line, the tests write it with spaces between its lines.
 pub fn as_lines(spaced: Str) -> Text { spaced.replace(" ", "\n") }
@@ -28,8 +26,7 @@ table aim_of(sign: u8) -> Aim {
 
 // What the planner makes of a list, with none of the editor's checks.
 pub fn planned_text(list: Str, goal: Goal) -> Text {
-  states = Survey(list, goal.inventory.entries, entry => goal.covers(entry))
-  planner.plan(RuleList.parse(list), goal, states, ordinary.survey_folders(list, goal)).text()
+  planner.plan(OldList(list, goal), goal).text()
 }
 
 // Every text that's made of 1 to `max_count` of the pieces.

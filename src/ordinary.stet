@@ -20,7 +20,7 @@ pub fn is_blanket(line: Str, folder: Entry) -> Bool {
     and verdict(read_lines([line]), Entry { path: folder.path + "any" }) is :ignored
 }
 
-// A list without one folder's blanket rules.
+// A list without one folder's blanket rules. Claims say what it `hides`, and code asks a survey.
 pub type OrdinaryRules { pub readonly folder: Entry, pub readonly rules: glob.Gitignore }
 
 pub fn OrdinaryRules.new(list: Str, folder: Entry) -> OrdinaryRules {
@@ -40,18 +40,6 @@ pub spec fn OrdinaryRules.hides(self, entry: Entry) -> Bool {
   }
 }
 
-pub fn OrdinaryRules.excludes(self, entry: Entry) -> Bool {
-  claim result == @hides(entry)
-
-  entry.parents().any(parent => @closes(parent)) or @closes(entry)
-}
-
-fn OrdinaryRules.closes(self, step: Entry) -> Bool {
-  @folder.covers(step)
-    and step != @folder
-    and @rules.last_match(step.path, step.is_folder()) is :ignored
-}
-
 // A folder to restore, with what its ordinary rules say of all that's inventoried in it.
 pub data RestoredFolder { folder: Entry, ordinary_states: Survey }
 
@@ -69,6 +57,7 @@ pub spec fn RestoredFolder.is_of(self, ordinary_rules: OrdinaryRules) -> Bool {
 }
 
 pub fn survey_folders(list: Str, goal: Goal) -> List<RestoredFolder> {
+  from goal
   claim are_surveyed(goal.requests, list, result)
 
   var found = List<RestoredFolder>()

@@ -1,7 +1,8 @@
-import ./helpers { as_lines }
+import ./helpers { as_lines, goal_of }
 
 fn excludes(list: Str, folder: Str, path: Str) -> Bool {
-  OrdinaryRules(as_lines(list), Entry.parse(folder)).excludes(Entry.parse(path))
+  goal = goal_of("{path}\0", "~{folder}")  // With the NUL, a name keeps a carriage return.
+  survey_folders(as_lines(list), goal)[0].ordinary_states.excludes(Entry.parse(path))
 }
 
 test "a blanket rule excludes nothing in its folder, at any depth" {

@@ -2,15 +2,14 @@
 //
 // A rule is only removed if it's in the way of a request, and could never match anything outside
 // that request. Any other rule in the way is overridden from just below it.
-import glob
 import parallel
 import ./entry { Entry }
 import ./goal { Goal }
-import ./ordinary { OrdinaryRules, RestoredFolder }
+import ./old_list { OldList }
+import ./ordinary { RestoredFolder }
 import ./rule { Rule, State }
 import ./rule_list { Line, Match, RuleList }
 import ./subsequence
-import ./survey { Survey }
 
 // Whether the line keeps the entry from having the state, and could match nothing outside `top`.
 spec fn blocks(line: Line, entry: Entry, state: State, top: Entry) -> Bool {
@@ -58,25 +57,15 @@ spec fn only_loses(before: RuleList, after: RuleList, may_lose: fn(Line) -> Bool
   }
 }
 
-// `states` is what the original says of the requested paths, and `restored_folders` has what each
-// restored folder's ordinary rules do.
-pub fn plan(
-  original: RuleList,
-  goal: Goal,
-  states: Survey,
-  restored_folders: [RestoredFolder],
-) -> RuleList {
-  spec staying = original.lines.filter(line => not may_change(line, goal))
+pub fn plan(before: OldList, goal: Goal) -> RuleList {
+  spec staying = before.list.lines.filter(line => not may_change(line, goal))
 
   // So a wide rule is never removed, rewritten or moved. Nor is a comment, or a rule that matches
   // nothing today.
   claim result.keeps(staying)
 
-  proof subsequence.filter_is_subsequence(original.lines, line => not may_change(line, goal))
-  var list = copy original
-
-  // The library's reader doesn't have to try every rule, but it can't say which one matched.
-  indexed = glob.parse_gitignore(original.text())
+  proof subsequence.filter_is_subsequence(before.list.lines, line => not may_change(line, goal))
+  var list = copy before.list
 
   // Outer paths come first, since they often settle the ones inside them.
   requests = goal.requests.sorted_by(request => request.entry.path[..])
@@ -96,23 +85,21 @@ pub fn plan(
       request.aim is not :synced or not blocks_sync(line, goal, request.entry)
     }
 
-    for folder in folders_to_reopen(original, goal, request.entry) {
+    for folder in folders_to_reopen(before, goal, request.entry) {
       invariant list.keeps(staying)
 
       if reopened.add(folder) { reopen(edit list, goal, folder) }
     }
 
     if request.aim is :restored {
-      if needs_restoring(states, restored_folders, goal, request.entry) {
-        restore(edit list, goal, request.entry)
-      }
+      if needs_restoring(before, goal, request.entry) { restore(edit list, goal, request.entry) }
 
       continue
     }
 
-    sync(edit list, indexed, states, goal, request.entry)
+    sync(edit list, before, goal, request.entry)
     if goal.inventory.is_empty_folder(request.entry)
-        and original.state(request.entry) is :excluded {
+        and before.list.state(request.entry) is :excluded {
       admit_future_files(edit list, request.entry)
     }
   }
@@ -131,21 +118,20 @@ pub fn plan(
 
 // The excluded folders on the way to an entry, outermost first, except those that another request
 // syncs anyway.
-pub fn folders_to_reopen(original: RuleList, goal: Goal, entry: Entry) -> List<Entry> {
+pub fn folders_to_reopen(before: OldList, goal: Goal, entry: Entry) -> List<Entry> {
   claim every folder in result { folder.is_above(entry) }
 
-  found = original.decider(entry) else return []
+  found = before.list.decider(entry) else return []
   entry.parents().filter(folder => {
     found.entry.covers(folder)
       and not goal.asks(:synced, folder)
-      and not is_opened_by_restoring(original, goal, folder)
+      and not is_opened_by_restoring(before, goal, folder)
   })
 }
 
-fn is_opened_by_restoring(original: RuleList, goal: Goal, folder: Entry) -> Bool {
-  around = goal.restored_folders().filter(top => top.covers(folder))
-  innermost = around.max_by(top => top.path.size) else return false
-  not OrdinaryRules(original.text(), innermost).excludes(folder)
+fn is_opened_by_restoring(before: OldList, goal: Goal, folder: Entry) -> Bool {
+  innermost = goal.restored_around(folder).max_by(top => top.path.size) else return false
+  not before.ordinary_states(innermost).excludes(folder)
 }
 
 // Opens a folder, and keeps what wasn't asked for in it excluded.
@@ -182,11 +168,11 @@ fn last_exception(list: RuleList, goal: Goal, folder: Entry) -> Size? {
 // A blanket rule can't be counted on inside a folder that's restored, since that does without it.
 fn keeps_private(line: Line, goal: Goal, folder: Entry) -> Bool {
   line.is_blanket_of(folder)
-    and not goal.restored_folders().any(top => top.covers(folder) and line.is_blanket_of(top))
+    and not goal.restored_around(folder).any(top => line.is_blanket_of(top))
 }
 
 // Syncs a requested path and what's inside it. The folders above it have to be open.
-fn sync(edit list: RuleList, original: glob.Gitignore, states: Survey, goal: Goal, top: Entry) {
+fn sync(edit list: RuleList, before: OldList, goal: Goal, top: Entry) {
   claim only_loses(old list, list, line => blocks_sync(line, goal, top))
 
   set_state(edit list, top, :synced)
@@ -198,8 +184,8 @@ fn sync(edit list: RuleList, original: glob.Gitignore, states: Survey, goal: Goa
     invariant every entry in rest { goal.inventory.covered_by(top).has(entry) }
 
     next = parallel.find_where(rest, entry => {
-      states.excludes(entry)
-        and original.last_match(entry.path, entry.is_folder()) is :ignored
+      before.states.excludes(entry)
+        and before.rules.last_match(entry.path, entry.is_folder()) is :ignored
         and not goal.asks(:excluded, entry)
         and obstacle(list, entry, :synced) is not none
     }) else return
@@ -227,21 +213,15 @@ fn admit_future_files(edit list: RuleList, folder: Entry) {
 
 // Whether restoring the folder would start to sync anything that exists, and that the requests
 // inside it don't keep out.
-fn needs_restoring(
-  states: Survey,
-  restored_folders: [RestoredFolder],
-  goal: Goal,
-  top: Entry,
-) -> Bool {
-  own = restored_folders.first_where(restored => restored.folder == top)
-    else panic("each restored folder has a survey")
+fn needs_restoring(before: OldList, goal: Goal, top: Entry) -> Bool {
+  ordinary_states = before.ordinary_states(top)
   goal.inventory.covered_by(top).any(entry => {
-    states.excludes(entry)
-      and not own.ordinary_states.excludes(entry)
+    before.states.excludes(entry)
+      and not ordinary_states.excludes(entry)
       and not goal.asks(:excluded, entry)
-      and not restored_folders.any(
-        nested => top.covers(nested.folder) and keeps_out(nested, goal, entry)
-      )
+      and not before.restored_folders.any(inner => {
+        top.covers(inner.folder) and keeps_out(inner, goal, entry)
+      })
   })
 }
 
@@ -277,7 +257,7 @@ fn restore(edit list: RuleList, goal: Goal, top: Entry) {
 // The last of the folder's blanket rules, or of their repeats for a restored folder around it. Such
 // a repeat may only match further down, as /a/**/a/b/* does for **/a/b/* in a/b.
 fn last_blanket(list: RuleList, goal: Goal, top: Entry) -> Size? {
-  around = goal.restored_folders().filter(folder => folder.covers(top) and folder != top)
+  around = goal.restored_around(top).filter(folder => folder != top)
   repeats = list.lines
     .filter_map(line => if line.is_blanket_of(top) { line.rule } else { none })
     .flat_map(rule => around.flat_map(folder => rule.repeated_within(folder)))

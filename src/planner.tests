@@ -1,3 +1,4 @@
+import glob
 import ./helpers { as_lines, goal_of, planned_text }
 import ./inventory { Inventory }
 

@@ -9,7 +9,7 @@ import ./planner
 import ./rule_list { Line, RuleList }
 
 pub fn describe(change: Edit, goal: Goal, is_dry_run: Bool) -> Text {
-  edits = line_edits(change.before, change.after)
+  edits = line_edits(change.before.list, change.after)
   var lines: List<Text> = [heading(not edits.is_empty(), is_dry_run)]
   lines.append(edits)
   for request in goal.requests {

@@ -67,13 +67,23 @@ pub fn Survey.within(folder: Entry, rules: glob.Gitignore, entries: [Entry]) -> 
   survey
 }
 
-pub fn Survey.new(list: Str, entries: [Entry], is_wanted: pure fn(Entry) -> Bool) -> Survey {
+// Learns the entries that are wanted, of rules that apply everywhere.
+pub fn Survey.new(
+  rules: glob.Gitignore,
+  entries: [Entry],
+  is_wanted: pure fn(Entry) -> Bool,
+) -> Survey {
   from entries
-  claim result.is_of_whole(glob.parse_gitignore(list))
+  claim if any list: Text { identical(rules, glob.parse_gitignore(list)) } {
+    result.is_of_whole(rules)
+  }
 
-  rules = glob.parse_gitignore(list)
-  prove every entry: Entry {
-    hides(rules, :everywhere, entry) == rules.ignores(entry.path, entry.is_folder())
+  prove every list: Text {
+    every entry: Entry {
+      if identical(rules, glob.parse_gitignore(list)) {
+        hides(rules, :everywhere, entry) == rules.ignores(entry.path, entry.is_folder())
+      }
+    }
   } by {
     library_agrees(list, entry)
   }
@@ -84,11 +94,10 @@ pub fn Survey.new(list: Str, entries: [Entry], is_wanted: pure fn(Entry) -> Bool
 }
 
 // Learns the entries that weren't wanted at first.
-pub fn Survey.complete(edit self, list: Str) {
-  spec rules = glob.parse_gitignore(list)
+pub fn Survey.complete(edit self, rules: glob.Gitignore) {
   claim if (old self).is_of_whole(rules) { @is_of_whole(rules) }
 
-  @learn(glob.parse_gitignore(list), _ => true)
+  @learn(rules, _ => true)
 }
 
 // The entry has to have been learned.

@@ -11,9 +11,9 @@ test "a survey agrees with the library, across chunks and when it's learned in t
   var rng = random.new(1)
   for _ in 0..200 {
     case = random_case(edit rng, may_restore: true) else continue
-    var survey = Survey(case.list, inventory.entries, entry => entry.path.contains("b/a"))
-    survey.complete(case.list)
     rules = glob.parse_gitignore(case.list)
+    var survey = Survey(rules, inventory.entries, entry => entry.path.contains("b/a"))
+    survey.complete(rules)
     for entry in inventory.entries {
       expect survey.excludes(entry) == rules.ignores(entry.path, false)
     }
