@@ -5,7 +5,7 @@ import ./editor { Edit }
 import ./entry { Entry }
 import ./goal { Aim, Goal, Request }
 import ./list_text { read_lines }
-import ./planner
+import ./planner/reopening { folders_to_reopen }
 import ./rule_list { Line, RuleList }
 
 pub fn describe(change: Edit, goal: Goal, is_dry_run: Bool) -> Text {
@@ -82,7 +82,7 @@ fn explain(change: Edit, goal: Goal, request: Request) -> List<Text> {
 
   var lines: List<Text> = [summary, "  {reason(change.after, top)}"]
   if request.aim is not :excluded {
-    for folder in planner.folders_to_reopen(change.before, goal, top) {
+    for folder in folders_to_reopen(change.before, goal, top) {
       lines.push("  reopened its parent {folder.path}")
     }
   }
