@@ -29,6 +29,11 @@ pub fn planned_text(list: Str, goal: Goal) -> Text {
   planner.plan(OldList(list, goal), goal).text()
 }
 
+// The same, for lists that have spaces between their lines.
+pub fn planned(list: Str, files: Str, wishes: Str) -> Text {
+  planned_text(as_lines(list), goal_of(files, wishes)).lines().join(" ")
+}
+
 // Every text that's made of 1 to `max_count` of the pieces.
 pub fn all_texts(pieces: [Str], max_count: Int) -> List<Text> {
   if max_count == 0 { return [] }
