@@ -23,6 +23,8 @@ pub fn Line.text(self) -> Str { without_ending(@raw) }
 
 fn without_ending(raw: Str) -> Str { raw.trim_suffix("\n").trim_suffix("\r") }
 
+pub fn Line.is_added(self) -> Bool { @origin is none }
+
 pub fn Line.matches(self, entry: Entry) -> Bool { @rule is some(rule) and rule.matches(entry) }
 
 // A blanket rule of a folder excludes all that's directly in it, as /a/*, /a/** and * do for a.

@@ -61,6 +61,6 @@ pub fn insert_below(edit list: RuleList, line: Size?, take rule: Rule) {
 // they were made. With no line, it goes at the end.
 pub fn place_below(list: RuleList, line: Size?) -> Size {
   var index = if line is some(above) { above + 1 } else { list.lines.size }
-  while list.lines.get(index) is some(next) and next.origin is none { index += 1 }
+  while list.lines.get(index) is some(next) and next.is_added() { index += 1 }
   index
 }

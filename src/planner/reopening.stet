@@ -12,6 +12,23 @@ pub spec fn blocks_parent(line: Line, top: Entry) -> Bool {
   }
 }
 
+// Requests can share a parent, so `reopened` has the folders that have been done.
+pub fn reopen_parents(
+  edit list: RuleList,
+  edit reopened: Set<Entry>,
+  before: OldList,
+  goal: Goal,
+  top: Entry,
+) {
+  claim only_loses(old list, list, line => blocks_parent(line, top))
+
+  for folder in folders_to_reopen(before, goal, top) {
+    invariant only_loses(old list, list, line => blocks_parent(line, top))
+
+    if reopened.add(folder) { reopen(edit list, goal, folder) }
+  }
+}
+
 // The excluded folders on the way to an entry, outermost first, except those that another request
 // syncs anyway.
 pub fn folders_to_reopen(before: OldList, goal: Goal, entry: Entry) -> List<Entry> {
@@ -31,7 +48,7 @@ fn is_opened_by_restoring(before: OldList, goal: Goal, folder: Entry) -> Bool {
 }
 
 // Opens a folder, and keeps what wasn't asked for in it excluded.
-pub fn reopen(edit list: RuleList, goal: Goal, folder: Entry) {
+fn reopen(edit list: RuleList, goal: Goal, folder: Entry) {
   claim only_loses(old list, list, line => blocks(line, folder, :synced, folder))
 
   // An exception may have had no effect so far only because the folder hid it. So the rule that
@@ -61,7 +78,8 @@ fn last_exception(list: RuleList, goal: Goal, folder: Entry) -> Size? {
   })
 }
 
-// A blanket rule can't be counted on inside a folder that's restored, since that does without it.
+// Whether the line can be counted on to exclude the folder's contents. It can't if it's also a
+// blanket rule of a restored folder around it, since restoring does without that.
 fn keeps_private(line: Line, goal: Goal, folder: Entry) -> Bool {
   line.is_blanket_of(folder)
     and not goal.restored_around(folder).any(top => line.is_blanket_of(top))

@@ -16,29 +16,22 @@ pub spec fn blocks_restore(line: Line, goal: Goal, top: Entry) -> Bool {
       and blocks_sync(line, goal, top))
 }
 
-// Syncs a folder, and leaves what's in it to its ordinary rules. The folders above it have to be
-// open.
-pub fn restore(edit list: RuleList, goal: Goal, top: Entry) {
+// Syncs a folder, and leaves what's in it to its ordinary rules.
+pub fn restore(edit list: RuleList, before: OldList, goal: Goal, top: Entry) {
   claim only_loses(old list, list, line => blocks_restore(line, goal, top))
 
+  if not needs_restoring(before, goal, top) { return }
   set_state(edit list, top, :synced)
   while list.lines.find_where(line => is_own_blanket(line, goal, top)) is some(index) {
     list.remove(index)
   }
 
-  // Overriding the last blanket rule cancels every line above it, so the ordinary ones come again.
-  last = last_blanket(list, goal, top) else return
-  if list.lines[last..].any(line => is_new_override(line, top)) { return }
-  repeats = list.lines[..last + 1].flat_map(line => repeats_of(line, goal, top))
-  start = place_below(list, last)
-  for offset, rule in [Rule.including_everything_in(top)] + repeats {
-    list.insert(start + offset, rule)
-  }
+  override_blankets(edit list, goal, top)
 }
 
 // Whether restoring the folder would start to sync anything that exists, and that the requests
 // inside it don't keep out.
-pub fn needs_restoring(before: OldList, goal: Goal, top: Entry) -> Bool {
+fn needs_restoring(before: OldList, goal: Goal, top: Entry) -> Bool {
   ordinary_states = before.ordinary_states(top)
   goal.inventory.covered_by(top).any(entry => {
     before.states.excludes(entry)
@@ -67,8 +60,25 @@ fn is_own_blanket(line: Line, goal: Goal, top: Entry) -> Bool {
     and goal.inventory.covered_by(top).any(entry => rule.matches(entry))
 }
 
+// Overriding the last blanket rule cancels every line above it, so the ordinary ones come again.
+fn override_blankets(edit list: RuleList, goal: Goal, top: Entry) {
+  claim only_loses(old list, list, _ => false)
+
+  last = last_blanket(list, goal, top) else return
+  if list.lines[last..].any(line => is_new_override(line, top)) { return }
+  repeats = list.lines[..last + 1].flat_map(line => repeats_of(line, goal, top))
+  start = place_below(list, last)
+  for offset, rule in [Rule.including_everything_in(top)] + repeats {
+    list.insert(start + offset, rule)
+  }
+}
+
 // The last of the folder's blanket rules, or of their repeats for a restored folder around it. Such
 // a repeat may only match further down, as /a/**/a/b/* does for **/a/b/* in a/b.
+//
+// A line doesn't record which rule it repeats, so the repeats are made again and found by their
+// text, among this run's lines alone. An ordinary rule's repeat could have the same text. That's
+// safe, since it only brings an override, below which that rule is repeated again.
 fn last_blanket(list: RuleList, goal: Goal, top: Entry) -> Size? {
   around = goal.restored_around(top).filter(folder => folder != top)
   repeats = list.lines
@@ -77,14 +87,18 @@ fn last_blanket(list: RuleList, goal: Goal, top: Entry) -> Size? {
     .filter(repeat => not repeat.repeated_within(top).is_empty())
   list.lines.find_last_where(line => {
     line.is_blanket_of(top)
-      or (line.origin is none and repeats.any(repeat => line.rule?.text == repeat.text))
+      or (line.is_added() and repeats.any(repeat => line.rule?.text == repeat.text))
   })
 }
 
 // Whether this run has added the line to sync all that's in the folder, as restoring one above
 // does.
+//
+// It's safe to tell that from the text. A sync's exceptions stay within its path, and a folder
+// can't be restored inside that. So the line is an outer restore's override, or its repeat of an
+// exception that's as wide. Either way, the ordinary rules that it would cancel are repeated below.
 fn is_new_override(line: Line, folder: Entry) -> Bool {
-  line.origin is none
+  line.is_added()
     and line.rule is some(rule)
     and rule.effect is :synced
     and rule.text.ends_with("/**")
@@ -95,7 +109,7 @@ fn is_new_override(line: Line, folder: Entry) -> Bool {
 // a, but still has to hold in a/b if that's restored too.
 fn repeats_of(line: Line, goal: Goal, top: Entry) -> List<Rule> {
   rule = line.rule else return []
-  if line.origin is none { return [] }
+  if line.is_added() { return [] }
   if not line.is_blanket_of(top) { return rule.repeated_within(top) }
 
   goal.restored_folders()

@@ -12,11 +12,20 @@ pub spec fn blocks_sync(line: Line, goal: Goal, top: Entry) -> Bool {
     or any inner in goal.inventory.covered_by(top) { blocks(line, inner, :synced, top) }
 }
 
-// Syncs a requested path and what's inside it. The folders above it have to be open.
 pub fn sync(edit list: RuleList, before: OldList, goal: Goal, top: Entry) {
   claim only_loses(old list, list, line => blocks_sync(line, goal, top))
 
   set_state(edit list, top, :synced)
+  if not goal.inventory.is_empty_folder(top) {
+    sync_contents(edit list, before, goal, top)
+  } else if before.list.state(top) is :excluded {
+    admit_future_files(edit list, top)
+  }
+}
+
+// Removes or overrides each rule that excludes something inventoried in `top`.
+fn sync_contents(edit list: RuleList, before: OldList, goal: Goal, top: Entry) {
+  claim only_loses(old list, list, line => blocks_sync(line, goal, top))
 
   // No edit here excludes anything, so an entry that's synced at any point stays so.
   var rest = goal.inventory.covered_by(top)
@@ -44,7 +53,7 @@ pub fn sync(edit list: RuleList, before: OldList, goal: Goal, top: Entry) {
 }
 
 // An empty folder has no file to show that a rule such as * would keep everything out of it.
-pub fn admit_future_files(edit list: RuleList, folder: Entry) {
+fn admit_future_files(edit list: RuleList, folder: Entry) {
   claim only_loses(old list, list, _ => false)
 
   if list.lines.find_last_where(line => line.is_blanket_of(folder)) is some(index) {
