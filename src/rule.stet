@@ -1,4 +1,6 @@
-// One rule of an exclusion list, in gitignore's syntax.
+// One rule of an exclusion list, in gitignore's syntax: how it's read, and what it can match.
+part rule_making
+
 import glob
 import ./entry { Entry }
 
@@ -40,6 +42,10 @@ pub fn Rule.matches(self, entry: Entry) -> Bool {
 // The text without an exception's `!`, or the last slash of a rule that's only for folders.
 fn Rule.pattern(self) -> Str { @text.trim_prefix("!").trim_suffix("/") }
 
+fn Rule.folder_suffix(self) -> Str {
+  if @text.ends_with("/") { "/" } else { "" }
+}
+
 // An anchored rule starts at the top of the synced folder. Any other matches a name at any depth.
 fn Rule.is_anchored(self) -> Bool { @pattern().has('/') }
 
@@ -72,16 +78,55 @@ pub fn Rule.is_confined_to(self, entry: Entry) -> Bool {
     or (entry.is_folder() and start.text.starts_with(entry.path))
 }
 
-// The pattern for each name in a path, from the top of the synced folder down.
+// The pattern cut at every slash, from the top of the synced folder down. That's rough, since it
+// also cuts between brackets, and leaves an escaped slash's backslash behind. But it's far quicker
+// than `name_patterns`, so it's used where neither matters.
 fn Rule.segments(self) -> List<Str> {
   if @is_anchored() { @pattern().trim_prefix("/").split('/').list() } else { ["**", @pattern()] }
 }
 
+// Exactly one pattern for each name in a path. Cutting at a slash that's between brackets or is
+// escaped makes a malformed segment, which is how those cuts are found and mended.
+fn Rule.name_patterns(self) -> List<Text> {
+  var names = List<Text>(), name = ""
+  for segment in @segments() {
+    name.add(segment)
+    if is_well_formed(name) {
+      names.push(replace(edit name, ""))
+    } else if is_well_formed(name.trim_suffix("\\")) {
+      names.push(replace(edit name, "").trim_suffix("\\"))
+    } else {
+      name.push('/')
+    }
+  }
+
+  names
+}
+
+// The library refuses a pattern that's empty or begins with !, so a letter goes in front.
+fn is_well_formed(name: Str) -> Bool { glob.GitPattern.parse("a{name}") is not none }
+
+fn is_only_stars(name: Str) -> Bool { not name.is_empty() and name.bytes.all(byte => byte == '*') }
+
+fn spans_folders(name: Str) -> Bool { name.size > 1 and is_only_stars(name) }
+
+// Whether the names' patterns match the whole path.
+fn spells(names: [Text], path: Str) -> Bool {
+  pattern =
+    glob.GitPattern.parse("/{names.join("/")}") else panic("a valid pattern's names are valid")
+  pattern.matches(path, true)
+}
+
+// A name of only stars matches every name alike. So for a pattern that ends in one, a made-up file
+// stands for all that's directly in the folder, whether or not it exists.
+fn any_file_in(folder: Entry) -> Entry { Entry { path: folder.path + "any" } }
+
 // Whether the rule plainly matches everything directly in the folder, whatever its name, as /a/*,
 // /a/** and * do for a.
 pub fn Rule.matches_all_in(self, folder: Entry) -> Bool {
+  // Only the last name counts. If it's cut between brackets, its end has a ], and isn't only stars.
   segments = @segments()
-  is_only_stars(segments[segments.size - 1]) and @matches(Entry { path: folder.path + "any" })
+  is_only_stars(segments[segments.size - 1]) and @matches(any_file_in(folder))
 }
 
 // Whether the rule could match anything directly in the folder, whether or not that exists. A name
@@ -101,111 +146,12 @@ pub fn Rule.may_match_in(self, folder: Entry, is_exempt: fn(Str) -> Bool) -> Boo
   spelled = FixedStart.of(last)
   if spelled.is_whole and is_exempt(spelled.text) { return false }
   if not spans_folders(last) { last = "*" }
-  spells(names, folder.path + "any")
+  spells(names, any_file_in(folder).path)
 }
-
-fn is_only_stars(name: Str) -> Bool { not name.is_empty() and name.bytes.all(byte => byte == '*') }
 
 // How many of the folders in the entry's path the rule spells out.
 pub fn Rule.shared_folders(self, entry: Entry) -> Int {
   start = @fixed_start()
   spelled = if start.is_whole { "{start.text}/" } else { start.text }
   (entry.parents() + [entry]).count(step => step.is_folder() and spelled.starts_with(step.path))
-}
-
-// The rule that gives this one path the state.
-pub fn Rule.exactly(effect: State, entry: Entry) -> Rule {
-  Rule.starting_at(effect, entry, "") else panic("an escaped path is always a valid pattern")
-}
-
-// The rule that excludes what's in a folder but not the folder, so that exceptions can reach
-// inside.
-pub fn Rule.excluding_contents(folder: Entry) -> Rule {
-  Rule.starting_at(:excluded, folder, "*") else panic("an escaped path is always a valid pattern")
-}
-
-// An exception that cancels this rule inside one folder, as !/docs/**/*.tmp does for *.tmp. It
-// keeps as much of the end of the pattern as still matches `example`, which has to be in the
-// folder and match this rule.
-pub fn Rule.exception_within(self, folder: Entry, example: Entry) -> Rule {
-  segments = @segments()
-  suffix = if @text.ends_with("/") { "/" } else { "" }
-  for start in 0..segments.size {
-    tail = segments[start..].join("/") + suffix
-    if Rule.starting_at(:synced, folder, tail) is some(rule) and rule.matches(example) {
-      return rule
-    }
-  }
-
-  // The slash after the folder was matched by a slash or a **, and a tail starts at each.
-  panic("some end of a rule matches what the rule does inside a folder")
-}
-
-// The rules that do just what this one does inside the folder, and nothing outside it. For a/b,
-// that's /a/b/**/*.key for *.key, none for /c/*.key, and both /a/b/**/b/x and /a/b/x for **/b/x.
-pub fn Rule.repeated_within(self, folder: Entry) -> List<Rule> {
-  names = @name_patterns()
-  if names.has("") { return [] }  // No path has an empty name.
-
-  // Each start is a place in the pattern that the folder's path can lead to.
-  var starts = List<Int>()
-  for start, name in names {
-    if spans_folders(name) {
-      // These stars can match all that an earlier start would have before them.
-      if spells(names[..start + 1], folder.path + "any") { starts = [start] }
-    } else if start > 0 and not spans_folders(names[start - 1]) {
-      if spells(names[..start], folder.bare_path()) { starts.push(start) }
-    }
-  }
-
-  suffix = if @text.ends_with("/") { "/" } else { "" }
-  starts.map(start => {
-    Rule.starting_at(@effect, folder, names[start..].join("/") + suffix)
-      else panic("a valid pattern's names are valid")
-  })
-}
-
-// Like `segments`, but a slash between brackets doesn't end a name, and an escaped one leaves no
-// backslash behind. Cutting at either makes a malformed pattern, which is how they're found.
-fn Rule.name_patterns(self) -> List<Text> {
-  var names = List<Text>(), name = ""
-  for segment in @segments() {
-    name.add(segment)
-    if is_well_formed(name) {
-      names.push(replace(edit name, ""))
-    } else if is_well_formed(name.trim_suffix("\\")) {
-      names.push(replace(edit name, "").trim_suffix("\\"))
-    } else {
-      name.push('/')
-    }
-  }
-
-  names
-}
-
-fn is_well_formed(name: Str) -> Bool { glob.GitPattern.parse("any{name}") is not none }
-
-fn spans_folders(name: Str) -> Bool { name.size > 1 and is_only_stars(name) }
-
-// Whether the names' patterns match the whole path.
-fn spells(names: [Text], path: Str) -> Bool {
-  pattern =
-    glob.GitPattern.parse("/{names.join("/")}") else panic("a valid pattern's names are valid")
-  pattern.matches(path, true)
-}
-
-pub fn Rule.including_everything_in(folder: Entry) -> Rule {
-  Rule.starting_at(:synced, folder, "**") else panic("an escaped path is always a valid pattern")
-}
-
-fn Rule.starting_at(effect: State, entry: Entry, rest: Str) -> Rule? {
-  var text: Text = if effect is :synced { "!/" } else { "/" }
-  chars = entry.path.char_list()
-  for index, char in chars {
-    is_last_space = char == ' ' and index == chars.size - 1
-    if is_wildcard(char) or char == '\\' or is_last_space { text.push('\\') }
-    text.push_char(char)
-  }
-
-  Rule.parse(text + rest)
 }
