@@ -1,10 +1,9 @@
 // Tells the user what changed in the list, and which rule now decides each requested path.
-import parallel
 import printf
+import ./counts
 import ./editor { Edit }
 import ./entry { Entry }
 import ./goal { Aim, Goal, Request }
-import ./list_text { read_lines }
 import ./planner/reopening { folders_to_reopen }
 import ./rule_list { Line, RuleList }
 
@@ -68,91 +67,22 @@ fn explain(change: Edit, goal: Goal, request: Request) -> List<Text> {
     if result[i].starts_with("  taken as") { is_guess and i == result.size - 1 }
   }
 
-  top = request.entry
-
-  // In a request's path, a change is to exclude only where that was asked, and otherwise to sync.
-  changed = change.changed.filter(
-    entry => top.covers(entry) and goal.asks(:excluded, entry) == (request.aim is :excluded)
-  )
-  var summary = "{top.path} {outcome(request.aim, not changed.is_empty())}"
-  if top.is_folder() and not changed.is_empty() {
-    files = count_files(goal.inventory.covered_by(top)).with_noun("file", "files")
-    summary.add(" ({count_files(changed).with_commas()} of {files} changed)")
-  }
-
-  var lines: List<Text> = [summary, "  {reason(change.after, top)}"]
-  if request.aim is not :excluded {
-    for folder in folders_to_reopen(change.before, goal, top) {
-      lines.push("  reopened its parent {folder.path}")
-    }
-  }
-
-  if request.aim is :restored {
-    lines.append(exclusions(change, goal.inventory.covered_by(top)))
-  }
-
-  if request.is_missing and not top.is_folder() {
-    lines.push("  taken as a file; if it's a folder, ask for {top.path}/ instead")
-  }
-
-  lines
+  opening: List<Text> = [summary(change, goal, request), "  {reason(change.after, request.entry)}"]
+  opening
+    + reopened_lines(change, goal, request)
+    + exclusion_lines(change, goal, request)
+    + guess_lines(request)
 }
 
-fn count_files(entries: [Entry]) -> Int { entries.count(entry => not entry.is_folder()) }
-
-// A file that a rule excludes, or a folder with the number of files that it hides.
-data Excluded { path: Str, files: Int }
-
-// How many files each rule excludes, in line order. `entries` are an open folder's, in their order.
-fn exclusions(change: Edit, entries: [Entry]) -> List<Text> {
-  claim every line in result { not line.starts_with("  taken as") }
-
-  list = change.after
-  var outermost = List<Excluded>()
-  for entry in entries {
-    files = if entry.is_folder() { 0 } else { 1 }
-
-    // All that a folder hides comes directly after it.
-    if outermost.last() is some(last)
-        and last.path.ends_with("/")
-        and entry.path.starts_with(last.path) {
-      outermost[outermost.size - 1].files += files
-    } else if change.states.excludes(entry) {
-      outermost.push(Excluded { path: entry.path, files })
-    }
+fn summary(change: Edit, goal: Goal, request: Request) -> Text {
+  files = counts.changed_files(change, goal, request)
+  sentence = "{request.entry.path} {outcome(request.aim, files is not none)}"
+  if request.entry.is_folder() and files is some(count) {
+    total = count.total.with_noun("file", "files")
+    "{sentence} ({count.changed.with_commas()} of {total} changed)"
+  } else {
+    sentence
   }
-
-  var lines = List<Text>()
-  for index, count in files_by_last_match(list.lines, edit outermost) {
-    if count == 0 { continue }
-    rule = rule_text(list.lines[index])
-    lines.push("  {count.with_noun("file", "files")} excluded by line {index + 1}: {rule}")
-  }
-
-  lines
-}
-
-// Gives a count for each line. Trying every rule on every path is far slower than the library's
-// reader, but that can't say which rule matched. So this asks it about half of the lines at a time.
-fn files_by_last_match(lines: [Line], edit excluded: [Excluded]) -> List<Int> {
-  if lines.size == 1 or excluded.is_empty() {
-    return List.filled(lines.size, excluded.sum(item => item.files))
-  }
-
-  middle = lines.size / 2
-  later_rules = read_lines(lines[middle..].map(line => line.text()))
-  verdicts =
-    parallel.map(excluded, item => later_rules.last_match(item.path, item.path.ends_with("/")))
-  var split = 0
-  for index, verdict in verdicts {
-    if verdict is :unmatched {
-      excluded.swap(split, index)
-      split += 1
-    }
-  }
-
-  files_by_last_match(lines[..middle], edit excluded[..split])
-    + files_by_last_match(lines[middle..], edit excluded[split..])
 }
 
 table outcome(aim: Aim, has_changed: Bool) -> Str {
@@ -172,4 +102,31 @@ fn reason(list: RuleList, entry: Entry) -> Text {
   } else {
     "hidden inside {found.entry.path}, which is excluded by {place}"
   }
+}
+
+fn reopened_lines(change: Edit, goal: Goal, request: Request) -> List<Text> {
+  claim every line in result { not line.starts_with("  taken as") }
+
+  if request.aim is :excluded { return [] }
+  folders = folders_to_reopen(change.before, goal, request.entry)
+  folders.map(folder => "  reopened its parent {folder.path}")
+}
+
+fn exclusion_lines(change: Edit, goal: Goal, request: Request) -> List<Text> {
+  claim every line in result { not line.starts_with("  taken as") }
+
+  if request.aim is not :restored { return [] }
+  var lines = List<Text>()
+  for index, count in counts.excluded_by_line(change, goal, request.entry) {
+    if count == 0 { continue }
+    rule = rule_text(change.after.lines[index])
+    lines.push("  {count.with_noun("file", "files")} excluded by line {index + 1}: {rule}")
+  }
+
+  lines
+}
+
+fn guess_lines(request: Request) -> List<Text> {
+  if not request.is_missing or request.entry.is_folder() { return [] }
+  ["  taken as a file; if it's a folder, ask for {request.entry.path}/ instead"]
 }
