@@ -23,9 +23,7 @@
 
 ### The list
 - The list is one gitignore file at the top of the synced folder, with the syntax that git's manual
-  gives. Case matters, and so does how an accent is encoded. `/a**/b` is read as `/a*/b`, and
-  `**\/b` as `**/b`. Git 2.39 lets the first one's stars match slashes, and needs a folder before
-  the second one's `b`, so there it can disagree on what syncs.
+  gives. Case matters, and so does how an accent is encoded.
 - LIST has to exist, though it may be empty. A list with a NUL byte in it is refused.
 - The list, the inventory, the requests and the note have to be UTF-8. A note that isn't is a bad
   command line, since the next run couldn't read the list.
@@ -53,10 +51,10 @@
   out of it.
 - A new rule that has nothing to override goes below the last rule that names the most folders in
   its path, or else at the end.
-- A reopened folder gets a rule such as `/a/*`, unless one such as `*` already serves. Either has to
-  be below every exception that could match something else directly in the folder, even one that a
-  later rule cancels, as under `/a/`, `!*.md`, `*.md`. An exception doesn't count if its last name
-  has no wildcard, and is that of a path to sync or restore there, or of a folder on the way to one.
+- A reopened folder gets no rule such as `/a/*` if one such as `*` already stands below the
+  exceptions that could match in it. An exception counts, and so moves the folder's rule, even if a
+  later rule cancels it, as under `/a/`, `!*.md`, `*.md`. It doesn't count if its last name has no
+  wildcard, and is that of a path to sync or restore there, or of a folder on the way to one.
 
 ### Restoring
 - A restore edits the list only if it would, by itself, start to sync the folder or something
