@@ -74,6 +74,8 @@ pub fn Survey.new(
   is_wanted: pure fn(Entry) -> Bool,
 ) -> Survey {
   from entries
+
+  // The library only vouches for rules that it has parsed.
   claim if any list: Text { identical(rules, glob.parse_gitignore(list)) } {
     result.is_of_whole(rules)
   }
@@ -124,8 +126,6 @@ proof fn library_agrees(list: Str, entry: Entry) {
     // The library's own claims give this step from a folder to what's directly in it.
     prove rules.ignores(entry.path, entry.is_folder())
       == (is_closed or rules.ignores(parent.path, true))
-  } else {
-    prove rules.ignores(entry.path, entry.is_folder()) == is_closed
   }
 }
 

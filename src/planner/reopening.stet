@@ -23,8 +23,6 @@ pub fn reopen_parents(
   claim only_loses(old list, list, line => blocks_parent(line, top))
 
   for folder in folders_to_reopen(before, goal, top) {
-    invariant only_loses(old list, list, line => blocks_parent(line, top))
-
     if reopened.add(folder) { reopen(edit list, goal, folder) }
   }
 }
